@@ -1,0 +1,20 @@
+# Notes
+
+## Open questions about the spec
+- "Exactly one person fits the evidence": when? Taken to mean the spoons together with all that the
+  guests could say. Several people fit when the lamps are lit, or there would be nothing to ask.
+- "The questions allowed are always enough": for whom? Taken in the strong sense. A player who knows
+  only what's on the screen has a way of asking that ends in proof whatever the answers are. A player
+  who wastes questions can still run out.
+- Can the dead wear the gloves? The spec only speaks of a living wearer. Here they can, and the rules
+  say so beforehand.
+
+## What must always hold
+1. The spoons melt just as I was told: a drop for each warm palm, none for gloves, and none for the
+   dead, except on the one pass after the teacup.
+2. Nobody lies to me.
+3. Exactly one person fits the whole of the evidence, and that person is the dead one.
+4. I can always prove who it is in the questions that I'm given, without luck.
+5. I'm told that I proved it just when nobody else could be dead, and that I'm wrong just when I am.
+6. A typing mistake, a repeated question or a look at my notes never costs me a question.
+7. Nothing on the screen gives the answer away before I name someone, apart from the evidence.
