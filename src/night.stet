@@ -16,6 +16,10 @@ pub data Hands { dead: Person, gloved: Person, teacup: Teacup }
 
 pub data Night { hands: Hands, routes: [Route; 5] }
 
+pub inline fn per_spoon<T>(make: fn(Spoon) -> T) -> [T; 5] {
+  [make(:red), make(:yellow), make(:green), make(:blue), make(:violet)]
+}
+
 pub fn Route.size(self) -> Int {
   if @third is none { 3 } else { 4 }
 }
