@@ -141,6 +141,11 @@ fn Evidence.nights_with(self, hands: Hands, routes: [List<Route>; 5]) -> List<Ni
       })
   }
 
+  // Most hands can't explain some spoon at all, and this finds that without building any lists.
+  for spoon in Spoon.all {
+    if not routes[Int(spoon)].any(route => @explains(hands, spoon, route)) { return [] }
+  }
+
   combine(hands, per_spoon(spoon => {
     routes[Int(spoon)].filter(route => @explains(hands, spoon, route))
   }))
