@@ -1,0 +1,76 @@
+// One supper. The real night is private to this module until someone has been named.
+import random { Rng }
+import ./deal { deal, par }
+import ./evidence { Evidence, at_lamplight, fits }
+import ./night { Night, Person }
+import ./strategy { is_proved, is_winnable }
+import ./testimony { Question, Testimony, answer, is_true }
+
+// The player has one to spare.
+pub const questions_allowed = par + 1
+
+pub type Game { night: Night, pub readonly evidence: Evidence, pub readonly questions_left: Size }
+  // What the player has seen and heard never rules out what really happened.
+  claim fits(@night, @evidence.spoons, @evidence.heard)
+
+pub type Reply = answered(Testimony) | already_known(Testimony) | out_of_time
+
+pub type Verdict = proved | guessed | wrong
+
+// `suspects` are those who still fitted the evidence when the name was given.
+pub data Ending { night: Night, named: Person, verdict: Verdict, suspects: List<Person> }
+
+pub fn Game.new(edit rng: Rng) -> Game {
+  claim result.questions_left == 4
+  claim is_winnable(result.evidence.spoons, result.evidence.heard, 3)
+
+  night = deal(edit rng)
+  Game { night, evidence: at_lamplight(night), questions_left: questions_allowed }
+}
+
+pub fn Game.ask(edit self, question: Question) -> Reply {
+  claim @night == old @night and @evidence.spoons == old @evidence.spoons
+  claim if result is :answered(said) | :already_known(said) {
+    said.question() == question and is_true(said, @night)
+  }
+
+  // A new question is answered if there's time, costs one, and is noted down.
+  claim (result is :already_known(_))
+    == (old @evidence.heard).any(said => said.question() == question)
+  claim if result is :out_of_time { old @questions_left == 0 }
+  claim if result is :answered(said) {
+    said == answer(@night, question)
+      and @questions_left == old @questions_left - 1
+      and @evidence.heard == old @evidence.heard + [said]
+  } else {
+    self == old self
+  }
+
+  said = answer(@night, question)
+  if @evidence.heard.has(said) { return :already_known(said) }
+  if @questions_left == 0 { return :out_of_time }
+
+  @evidence.heard.push(said)
+  @questions_left -= 1
+  :answered(said)
+}
+
+pub fn Game.accuse(self, named: Person) -> Ending {
+  claim result.night == @night and result.named == named
+  claim (result.verdict is :wrong) == (named != @night.hands.dead)
+  claim (result.verdict is :proved) == is_proved(named, @evidence.spoons, @evidence.heard)
+
+  // Nobody living is ever said to have been proved dead.
+  claim if result.verdict is :proved { named == @night.hands.dead }
+
+  suspects = @evidence.suspects()
+  verdict: Verdict = if named != @night.hands.dead {
+    :wrong
+  } else if suspects.all(suspect => suspect == named) {
+    :proved
+  } else {
+    :guessed
+  }
+
+  Ending { night: @night, named, verdict, suspects }
+}
