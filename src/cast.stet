@@ -1,6 +1,6 @@
 // The people at the table, and how they put their answers.
 import ./night { Person }
-import ./testimony { Holding, Passing, Testimony }
+import ./testimony { Holding, Passing, Question, Testimony }
 
 pub table surname(person: Person) -> Str {
   :you    => "you"
@@ -24,6 +24,14 @@ pub table full_name(person: Person) -> Str {
 pub fn listed(items: [Text], conjunction: Str) -> Text {
   if items.size <= 1 { return items.join("") }
   "{items[..items.size - 1].join(", ")} {conjunction} {items[items.size - 1]}"
+}
+
+// What follows "ask" in a sentence.
+pub fn about(question: Question) -> Text {
+  match question {
+    :hands(person) => "{full_name(person)} about hands"
+    :spoon(person, spoon) => "{full_name(person)} about the {spoon.name} spoon"
+  }
 }
 
 // None of these shows a hand, or depends on who is dead.

@@ -1,11 +1,14 @@
 // The last spoon.
 import ./cast { full_name, listed }
-import ./game { Ending }
+import ./evidence { at_lamplight }
+import ./game { Ending, questions_allowed }
 import ./last_words { farewells, farewells_each, retort }
-import ./night { Hands, Person }
+import ./night { Hands, Night, Person }
 import ./notebook
 import ./pictures { Ink, cold_palm }
 import ./prose { paragraphs }
+import ./strategy { advise }
+import ./testimony { answer }
 
 fn holds_out_palm(person: Person, hands: Hands) -> Text {
   name = full_name(person)
@@ -23,7 +26,7 @@ fn named_rightly(hands: Hands, ink: Ink) -> List<Text> {
   paragraphs("{holds_out_palm(hands.dead, hands)} Madame Lecoq lays the last spoon in it.")
     + [""]
     + cold_palm(ink)
-    + paragraphs("The clock goes through a whole minute. The spoon lies there, perfectly whole.")
+    + paragraphs("A minute goes by on the clock. The spoon lies there, perfectly whole.")
 }
 
 fn named_wrongly(named: Person, hands: Hands) -> List<Text> {
@@ -33,9 +36,9 @@ fn named_wrongly(named: Person, hands: Hands) -> List<Text> {
 
     {retort(named)}
 
-    Madame Lecoq lifts what is left with her tongs, and carries it round the table until she comes
-    to {full_name(hands.dead)}. {holds_out_palm(hands.dead, hands)} There the spoon stops melting,
-    and its last drop hangs and hardens.
+    Madame Lecoq lifts what is left with her tongs, carries it slowly round the table, and stops.
+    {holds_out_palm(hands.dead, hands)} There the spoon melts no further, and the drop that was
+    about to fall hardens where it hangs.
     """)
 }
 
@@ -53,6 +56,17 @@ fn judgment(ending: Ending) -> Text {
   }
 }
 
+// The questions that the host's hints would have led to.
+fn way_to_prove(night: Night) -> Text {
+  var evidence = at_lamplight(night), asked = List<Text>()
+  while advise(evidence, questions_allowed - asked.size) is :ask(question) {
+    evidence.heard.push(answer(night, question))
+    asked.push(cast.about(question))
+  }
+
+  "You could have proved it by asking {asked.join(", then ")}."
+}
+
 // The seed chooses among the last words.
 pub fn tell(ending: Ending, seed: Int, ink: Ink) -> List<Text> {
   hands = ending.night.hands
@@ -66,4 +80,5 @@ pub fn tell(ending: Ending, seed: Int, ink: Ink) -> List<Text> {
     + paragraphs("{judgment(ending)} This is what happened in the dark:")
     + [""]
     + notebook.truth(ending.night)
+    + if ending.verdict == :proved { [] } else { paragraphs(way_to_prove(ending.night)) }
 }

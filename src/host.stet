@@ -1,6 +1,8 @@
-// What Madame Lecoq says before anyone is named. None of it depends on the night.
+// What Madame Lecoq says before anyone is named. She never sees the real night.
+import ./cast
 import ./commands { Misunderstanding }
 import ./prose { hanging, paragraphs }
+import ./strategy { Advice }
 
 pub fn welcome() -> List<Text> {
   paragraphs("""
@@ -51,7 +53,7 @@ pub fn help() -> List<Text> {
     "  ask fenn red     Did she have that spoon? From whom, and to whom?",
     "  ask fenn hands   Did she have the gloves, or the teacup, and when?",
     "  name fenn        Say who is dead, which ends the game. Or: name me",
-    "  Free of charge:  look, notes, rules, help, quit",
+    "  Free of charge:  look, notes, rules, hint, help, quit",
   ]
 }
 
@@ -60,6 +62,16 @@ pub table correction(mistake: Misunderstanding) -> Str {
   :ask_whom  => "Ask one guest: Ashby, Crewe, Fenn, Lovell or Orme."
   :ask_what  => "Ask about one thing: red, yellow, green, blue, violet or hands."
   :name_whom => "Name one person, and nothing more: Ashby, Crewe, Fenn, Lovell, Orme or me."
+}
+
+pub fn hint(advice: Advice) -> Text {
+  words = match advice {
+    :name_them => "You have heard enough. Only one of you fits it all."
+    :ask(question) => "In your place, I should ask {cast.about(question)}."
+    :too_late => "It's too late to be sure of a proof. You will need some luck."
+  }
+
+  "Madame Lecoq lowers her voice. \"{words}\""
 }
 
 pub const out_of_time = "\"No more questions,\" says Madame Lecoq. \"A name, please.\""

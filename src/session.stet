@@ -6,8 +6,9 @@ import ./finale
 import ./game { Game }
 import ./host
 import ./notebook
-import ./pictures { Ink }
+import ./pictures { Ink, rack }
 import ./prose { paragraphs }
+import ./strategy { advise }
 import ./testimony { Question }
 
 pub type Phase = before_dark | questioning | over
@@ -22,7 +23,11 @@ pub fn Session.new(seed: Int, ink: Ink) -> Session {
 const invitation = "[Press Enter to put out the lamps.]"
 
 pub fn Session.opening(self) -> List<Text> {
-  ["THE COLDEST HAND   (supper {@seed})"] + host.welcome() + host.rules() + paragraphs(invitation)
+  ["THE COLDEST HAND   (supper {@seed})", ""]
+    + rack([0; 5], @ink)
+    + host.welcome()
+    + host.rules()
+    + paragraphs(invitation)
 }
 
 fn Session.notes(self) -> List<Text> { [""] + notebook.notes(@game.evidence) }
@@ -58,7 +63,8 @@ fn Session.obey(edit self, command: Command) -> List<Text> {
     :look => @look()
     :notes => @notes()
     :rules => host.rules()
-    :hint | :help => host.help() + host.how_to_read()
+    :hint => paragraphs(host.hint(advise(@game.evidence, @game.questions_left)))
+    :help => host.help() + host.how_to_read()
     :quit => paragraphs(host.parting)
     :blank => []
   }
@@ -71,7 +77,9 @@ fn Session.begin(edit self, line: Str) -> List<Text> {
   if command is :quit { return @obey(command) }
 
   @phase = :questioning
-  host.lamps_lit() + @look() + host.how_to_read() + host.help()
+
+  // The evidence comes late, so that it stays in view on a short terminal.
+  host.lamps_lit() + host.help() + @look() + host.how_to_read()
 }
 
 pub fn Session.respond(edit self, line: Str) -> List<Text> {

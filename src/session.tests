@@ -50,3 +50,38 @@ test "any line gets an answer that fits the terminal" (line: Text) {
   var session = Session { ..first_supper, phase: :questioning }
   expect session.respond(line).all(shown => shown.char_count() < 80)
 }
+
+// The words between the two phrases, once the lines are joined again.
+fn between(lines: [Text], before: Str, after: Str) -> Text? {
+  text = lines.join(" ")
+  "{(try text.cut_text(before).1).cut_text(after).0}"
+}
+
+test "each hint can be typed as it's given, until the host has heard enough" {
+  var session = begun()
+  while between(session.respond("hint"), "I should ask ", ".") is some(question) {
+    left = session.game.questions_left
+    _ = session.respond("ask {question}")
+    expect session.game.questions_left == left - 1
+  }
+
+  expect session.respond("hint").join(" ").contains("You have heard enough.")
+  expect session.game.evidence.suspects().size == 1 and session.game.questions_left >= 1
+}
+
+test "the host admits it when the questions have been wasted" {
+  var session = begun()
+  for spoon in ["red", "yellow", "green", "blue"] { _ = session.respond("ask orme {spoon}") }
+  expect session.game.evidence.suspects().size > 1
+  expect session.respond("hint").join(" ").contains("too late")
+}
+
+test "an ending without proof lists questions that do prove it" {
+  var session = begun()
+  questions =
+    between(session.respond("name me"), "proved it by asking ", ".") else panic("none listed")
+
+  session = begun()
+  for question in questions.split_text(", then ") { _ = session.respond("ask {question}") }
+  expect session.game.evidence.suspects().size == 1
+}
