@@ -18,3 +18,17 @@
 5. I'm told that I proved it just when nobody else could be dead, and that I'm wrong just when I am.
 6. A typing mistake, a repeated question or a look at my notes never costs me a question.
 7. Nothing on the screen gives the answer away before I name someone, apart from the evidence.
+
+## Other rules that a player would notice
+- The red and yellow spoons go through three hands, and the others through four.
+- Everyone handles at least two spoons, at least five people are suspects at first, and no single
+  answer settles it. No proof depends on knowing this.
+- Each of the six is equally likely to be dead.
+- What you did yourself is in the notes from the start, and asking yourself is free.
+- A question costs one even if its answer could have been deduced. Only an exact repeat is free.
+- The notes fill in routes from what was said, by elimination too, but never from the warmth.
+- A line that could mean two questions, or two names, is refused.
+- The first line only puts out the lamps, whatever it says, unless it's `quit`.
+- An ending without proof lists the questions that would have given one.
+- The game exits with 0 however it ends, including at the end of input. Input that can't be read
+  exits with 1, and a bad option with 2.
