@@ -81,6 +81,7 @@ proof fn settled_is_winnable(
   decreases max(questions, 0)
 
   if every night in nights { night.hands.dead == nights[0].hands.dead } {
+    // The base case: every night that fits is in the list, and they all name the same person.
     prove is_proved(if nights.size == 0 { Person.you } else { nights[0].hands.dead }, spoons, heard)
   } else {
     prove every question: Question {
