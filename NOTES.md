@@ -8,6 +8,9 @@
   who wastes questions can still run out.
 - Can the dead wear the gloves? The spec only speaks of a living wearer. Here they can, and the rules
   say so beforehand.
+- How freely may a question be worded? Rule 6 was put first. A word that the host doesn't know could
+  be a misspelled guest or spoon, so the question is refused, free of charge, even if that word is
+  good English. The words that she knows are in src/commands.stet.
 
 ## What must always hold
 1. The spoons melt just as I was told: a drop for each warm palm, none for gloves, and none for the
@@ -27,7 +30,8 @@
 - What you did yourself is in the notes from the start, and asking yourself is free.
 - A question costs one even if its answer could have been deduced. Only an exact repeat is free.
 - The notes fill in routes from what was said, by elimination too, but never from the warmth.
-- A line that could mean two questions, or two names, is refused.
+- A line that could mean two questions, or two names, is refused. A slip that spells another word
+  that the host knows, such as "mr" for "dr", is read as it's typed.
 - The first line only puts out the lamps, whatever it says, unless it's `quit`.
 - An ending without proof lists the questions that would have given one.
 - The game exits with 0 however it ends, including at the end of input. Input that can't be read

@@ -14,7 +14,7 @@ pub type Command =
   | quit
   | blank
 
-pub type Misunderstanding = unknown | ask_whom | ask_what | name_whom
+pub type Misunderstanding = unknown | strange_word | ask_whom | ask_what | name_whom
 
 fn person_called(word: Str) -> Person? {
   match word {
@@ -35,23 +35,71 @@ fn topic_called(word: Str) -> Topic? {
   }
 }
 
+fn Topic.put_to(self, witness: Person) -> Question {
+  match self {
+    :hands => :hands(witness)
+    :spoon(spoon) => :spoon(witness, spoon)
+  }
+}
+
 // The one item, however often it's repeated.
 fn only<T: Equal + Copy>(items: [T]) -> T? {
   first = try items.first()
   if items.all(item => item == first) { first } else { none }
 }
 
+// The other words that a question may have. Any word that isn't known could be a misspelled guest
+// or topic, so it's never skipped. Add nothing here that a slip could make of one, such as "re", or
+// "as" beside "by".
+const small_talk = """
+  a about after again all also am an and any anybody anyone anything are ask at be been before by
+  came can come could cradle cradled cradling d dead did didn do does doesn don drank drink drinking
+  during earlier either else end ended ever first for from gave get give given go goes gone got had
+  hadn handed handle handled happened has hasn have haven having he her hers herself him himself his
+  hold how i if in is isn it its just kindly knew know knows last m miss mr mrs much my next not now
+  of off on once one or other own pass passed passes passing please put question reach reached
+  really recall recalls receive received regarding remember remembers ribbon route s said saw say
+  see seen sent she sir so somebody someone something spoon spoons start started t take taken tell
+  that the their them then there these they thing this those time to tonight too took touch touched
+  us use used ve was wasn wear wearing went were weren what when where whether which while who whom
+  whose why will with wore worn would your yours yourself
+  """
+
+const small_words: List<Text> = small_talk.words().map(word => "{word}")
+
+fn is_known(word: Str) -> Bool {
+  person_called(word) is not none
+    or topic_called(word) is not none
+    or small_words.any(small => small == word)
+    or not word.bytes.any(byte => byte.is_letter())
+}
+
 fn parse_question(words: [Str]) -> Question {
+  // No word is passed over that could have meant another guest, or another topic.
+  claim if succeeds {
+    every word in words {
+      is_known(word)
+        and (person_called(word) is not some(person)
+          or person == :you
+          or person == result.witness())
+        and (topic_called(word) is not some(topic) or result == topic.put_to(result.witness()))
+    }
+  }
+
   // In "ask Fenn did you pass me the red spoon", the pronouns aren't who is being asked.
   people = words.filter_map(word => person_called(word))
   guests = people.filter(person => person != :you)
   witness =
     only(if guests.is_empty() { people } else { guests }) else fail Misunderstanding.ask_whom
   topic = only(words.filter_map(word => topic_called(word))) else fail Misunderstanding.ask_what
-  match topic {
-    :hands => :hands(witness)
-    :spoon(spoon) => :spoon(witness, spoon)
+  if not words.all(word => is_known(word)) { fail Misunderstanding.strange_word }
+
+  // "Orme" with a stray space is two words that are both known.
+  for at in 1..words.size {
+    if words[at - 1] == "or" and words[at] == "me" { fail Misunderstanding.ask_whom }
   }
+
+  topic.put_to(witness)
 }
 
 // A name ends the game, so nothing but a title may stand beside it.

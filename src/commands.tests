@@ -43,3 +43,85 @@ test "whatever follows ask, it never ends the game" (rest: Text) {
   command: Command? = parse("ask {rest}") catch _ { none }
   expect command is none | some(:ask(_))
 }
+
+test "a misspelled word doesn't leave the rest of a sentence to ask something else" {
+  line = each(
+    "ask fen did you pass the red spoon to Orme",
+    "ask fenn who held the rde spoon",
+    "ask fenn did you hand me the bleu one",
+    "ask fenn red or bleu",
+    "ask or me did you pass the red spoon to Fenn",
+  )
+
+  expect question_in(line) is none
+}
+
+// The question that the line would be charged for. Asking yourself is free.
+fn question_in(line: Str) -> Question? {
+  command = parse(line) catch _ { return none }
+  if command is :ask(question) and question.witness() != :you { question } else { none }
+}
+
+// Every line that's one slip from this one: a key missed, added, mistaken or swapped with the next.
+fn slips(line: Str) -> List<Text> {
+  var lines = List<Text>()
+  for at in 0..line.size {
+    (before, after) = (line[..at], line[at + 1..])
+    lines.push("{before}{after}")
+    if after.size > 0 {
+      lines.push("{before}{after[..1]}{line[at..=at]}{after[1..]}")
+    }
+
+    for key in "abcdefghijklmnopqrstuvwxyz 3,".chars {
+      lines.push("{before}{key}{after}")
+      lines.push("{before}{line[at..=at]}{key}{after}")
+    }
+  }
+
+  lines
+}
+
+const plain_questions: List<(Text, Question)> = [
+  ("fenn red", :spoon(:fenn, :red)),
+  ("orme hands", :hands(:orme)),
+  ("ask crewe tea", :hands(:crewe)),
+  ("ask Mrs Ashby about the yellow spoon", :spoon(:ashby, :yellow)),
+  ("ask Miss Lovell who gave her the purple one", :spoon(:lovell, :violet)),
+  ("ask the captain whether he ever touched blue", :spoon(:crewe, :blue)),
+  ("ask Dr Fenn - didn't you pass me green?", :spoon(:fenn, :green)),
+  ("ask Mr Orme if he was wearing the gloves", :hands(:orme)),
+  ("ask about Lovell's teacup, please", :hands(:lovell)),
+]
+
+test "a slip in a question never buys a different one" {
+  (line, meant) = each(plain_questions)
+  expect question_in(line) == meant
+  expect slips(line).filter(typed => question_in(typed) is some(asked) and asked != meant) == []
+}
+
+test "a slip in a free line never makes it cost a question" {
+  line = each(
+    "notes",
+    "name fenn",
+    "ask me about my gloves",
+    "ask fenn red or blue",
+    "ask ashby and lovell about green",
+    "ask fenn did you pass the red spoon to orme",
+    "ask orme did crewe give you the violet one",
+    "ask the captain if the doctor had yellow",
+    "ask lovell who was holding the green spoon",
+    "ask ashby did you take blue after the teacup",
+  )
+
+  expect question_in(line) is none
+  expect slips(line).filter(typed => question_in(typed) is not none) == []
+}
+
+test "no small word is a slip for a guest, a spoon or a thing that's held" {
+  word = each(
+    Person.all[1..].map(guest => "{guest.name}")
+      + Spoon.all.map(spoon => "{spoon.name}")
+      + ["captain", "doctor", "purple", "gloves", "teacup", "tea", "cup"]
+  )
+  expect slips(word).filter(typed => small_words.has(typed)) == []
+}
