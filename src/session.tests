@@ -22,6 +22,9 @@ test "mistakes, repeats and looking are free" {
     "hint",
     "fenn tea",
     "ask me red",
+    "ask fen did you pass the red spoon to Orme",
+    "ask orme who held the rde spoon",
+    "ask Dr Fenn whether she wore the gloves",
   )
   expect session.respond(line).last() == "[3 questions left. Ask, or name the dead.]"
 }
