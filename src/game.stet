@@ -20,12 +20,17 @@ pub type Verdict = proved | guessed | wrong
 // `suspects` are those who still fitted the evidence when the name was given.
 pub data Ending { night: Night, named: Person, verdict: Verdict, suspects: List<Person> }
 
+pub fn Game.of(night: Night) -> Game {
+  require night.is_legal()
+
+  Game { night, evidence: at_lamplight(night), questions_left: questions_allowed }
+}
+
 pub fn Game.new(edit rng: Rng) -> Game {
   claim result.questions_left == 4
   claim is_winnable(result.evidence.spoons, result.evidence.heard, 3)
 
-  night = deal(edit rng)
-  Game { night, evidence: at_lamplight(night), questions_left: questions_allowed }
+  Game.of(deal(edit rng))
 }
 
 pub fn Game.ask(edit self, question: Question) -> Reply {

@@ -1,9 +1,7 @@
 import ./samples { sample_night }
 import ./strategy { advise }
 
-fn sample_game() -> Game {
-  Game { night: sample_night(), evidence: at_lamplight(sample_night()), questions_left: 4 }
-}
+fn sample_game() -> Game { Game.of(sample_night()) }
 
 test "a fifth question is refused, but a repeated one is still answered" {
   var game = sample_game()

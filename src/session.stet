@@ -1,4 +1,6 @@
 // Turns each line that the player types into the lines to print. It uses no ports.
+part fair_play
+
 import random
 import ./cast
 import ./commands { Command }
@@ -53,9 +55,6 @@ fn Session.ask(edit self, question: Question) -> List<Text> {
 }
 
 fn Session.obey(edit self, command: Command) -> List<Text> {
-  // Only a question can cost a question.
-  claim if command is not :ask(_) { @game == old @game }
-
   if command is :accuse(_) | :quit { @phase = :over }
   match command {
     :ask(question) => @ask(question)
@@ -84,24 +83,6 @@ fn Session.begin(edit self, line: Str) -> List<Text> {
 
 pub fn Session.respond(edit self, line: Str) -> List<Text> {
   require @phase != :over
-
-  // A line costs one if it's a new question and there's time for it, and is answered in the
-  // evidence. Any other line leaves the game as it was.
-  claim if old @phase == :questioning
-      and commands.parse(line) returns :ask(question)
-      and old @game.questions_left > 0
-      and not (old @game.evidence.heard).any(said => said.question() == question) {
-    @game.questions_left == old @game.questions_left - 1
-      and @game.evidence.heard.size == old @game.evidence.heard.size + 1
-      and @game.evidence.heard.last()?.question() == question
-  } else {
-    @game == old @game
-  }
-
-  // Only a name or "quit" ends the game.
-  claim (@phase == :over)
-    == (commands.parse(line) returns :quit
-      or (old @phase == :questioning and commands.parse(line) returns :accuse(_)))
 
   lines = if @phase == :before_dark {
     @begin(line)

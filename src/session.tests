@@ -1,3 +1,6 @@
+import ./night { Night, Person }
+import ./testimony { answer, questions_for }
+
 const first_supper = Session.new(1, :plain)
 
 fn begun() -> Session {
@@ -87,4 +90,34 @@ test "an ending without proof lists questions that do prove it" {
   session = begun()
   for question in questions.split_text(", then ") { _ = session.respond("ask {question}") }
   expect session.game.evidence.suspects().size == 1
+}
+
+// All that's printed, from the title on.
+fn transcript(night: Night, ink: Ink, lines: [Text]) -> List<Text> {
+  var session = Session { game: Game.of(night), seed: 1, ink, phase: :before_dark }
+  var printed = session.opening()
+  for line in lines { printed.append(session.respond(line)) }
+  printed
+}
+
+test "two nights with the same evidence print the same, whoever is dead" {
+  ink = each(Ink.all)
+  nights = first_supper.game.evidence.possible_nights()
+  (night, dead) = (nights[0], each(first_supper.game.evidence.suspects()))
+  twin = nights.last_where(other => other.hands.dead == dead) else panic("no such night")
+
+  questions = Person.all[1..].flat_map(guest => questions_for(guest))
+  alike = questions.filter(question => answer(night, question) == answer(twin, question))
+  var lines: List<Text> = ["", "rules", "help", "dance", "name", "ask me hands"]
+  for question in alike.last_items(4) {
+    lines.extend(["hint", "ask {cast.about(question)}", "ask {cast.about(question)}", "look"])
+  }
+
+  // Now that time is up, even a question that would tell them apart has to get the same refusal.
+  lines.append(questions.map(question => "ask {cast.about(question)}"))
+  lines.extend(["hint", "notes"])
+  for last in ["quit", "name me"] {
+    is_same = transcript(night, ink, lines + [last]) == transcript(twin, ink, lines + [last])
+    expect is_same == (last == "quit" or night == twin)
+  }
 }

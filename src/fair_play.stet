@@ -1,0 +1,57 @@
+// What's proved of every line that the player may type. The game calls none of this. The claims are
+// here because one on `respond` or its helpers would hide their code from a proof about two runs.
+part of session
+
+pub fn only_a_new_question_costs(edit session: Session, line: Str) {
+  proved require session.phase != :over
+
+  // A line costs one if it's a new question and there's time for it, and is answered in the
+  // evidence. Any other line leaves the game as it was.
+  claim if old session.phase == :questioning
+      and commands.parse(line) returns :ask(question)
+      and old session.game.questions_left > 0
+      and not (old session.game.evidence.heard).any(said => said.question() == question) {
+    session.game.questions_left == old session.game.questions_left - 1
+      and session.game.evidence.heard.size == old session.game.evidence.heard.size + 1
+      and session.game.evidence.heard.last()?.question() == question
+  } else {
+    session.game == old session.game
+  }
+
+  // Only a name or "quit" ends the game.
+  claim (session.phase == :over)
+    == (commands.parse(line) returns :quit
+      or (old session.phase == :questioning and commands.parse(line) returns :accuse(_)))
+
+  _ = session.respond(line)
+}
+
+// Whether two sessions differ in nothing but the real night.
+spec fn look_alike(one: Session, other: Session) -> Bool {
+  one.game.evidence == other.game.evidence
+    and one.game.questions_left == other.game.questions_left
+    and (one.seed, one.ink, one.phase) == (other.seed, other.ink, other.phase)
+}
+
+pub proof fn opening_hides_the_night(one: Session, other: Session) {
+  require look_alike(one, other)
+  claim one.opening() == other.opening()
+}
+
+// Two sessions that look alike print the same lines, and go on looking alike, until a name is given
+// or a new answer differs.
+pub fn reply_hides_the_night(edit one: Session, edit other: Session, line: Str) -> ProofOnly<Bool>
+    fails nothing {
+  proved require look_alike(one, other) and one.phase != :over
+  claim result
+
+  command = commands.parse(line) catch _ { Command.blank }
+  if one.phase == :questioning and command is :accuse(_) { return proof_only(true) }
+
+  replies = (one.respond(line), other.respond(line))
+  proof_only(
+    if one.game.evidence == other.game.evidence {
+      replies.0 == replies.1 and look_alike(one, other)
+    }
+  )
+}
