@@ -10,6 +10,11 @@ pub data Remains { first: Person, last: Person, hands: Int, drops: Int }
 pub data Evidence { spoons: [Remains; 5], heard: List<Testimony> }
 
 pub fn remains_of(hands: Hands, spoon: Spoon, route: Route) -> Remains {
+  // `fits` calls this too, so it would agree with any mistake here.
+  claim result.first == route.people().first() and result.last == route.people().last()
+  claim result.hands == route.people().size
+  claim result.drops == route.people().count(person => hands.melts(person, spoon))
+
   Remains {
     first: route.first,
     last: route.last,
@@ -30,6 +35,13 @@ pub spec fn fits(night: Night, spoons: [Remains; 5], heard: [Testimony]) -> Bool
 // The spoons, and the player's own memories.
 pub fn at_lamplight(night: Night) -> Evidence {
   claim if night.is_legal() { fits(night, result.spoons, result.heard) }
+
+  // The player starts with all that they did themselves, and with nobody else's word.
+  claim every testimony: Testimony {
+    result.heard.has(testimony)
+      == (testimony.question().witness() == :you
+        and answer(night, testimony.question()) == testimony)
+  }
 
   Evidence {
     spoons: per_spoon(spoon => remains_of(night.hands, spoon, night.route(spoon))),

@@ -3,7 +3,7 @@ import random { Rng }
 import ./deal { deal, par }
 import ./evidence { Evidence, at_lamplight, fits }
 import ./night { Night, Person }
-import ./strategy { is_proved, is_winnable }
+import ./strategy { answer_alike, is_proved, is_winnable, winnable_has_one_answer }
 import ./testimony { Question, Testimony, answer, is_true }
 
 // The player has one to spare.
@@ -28,7 +28,17 @@ pub fn Game.of(night: Night) -> Game {
 
 pub fn Game.new(edit rng: Rng) -> Game {
   claim result.questions_left == 4
+  claim result.evidence == at_lamplight(result.night)
   claim is_winnable(result.evidence.spoons, result.evidence.heard, 3)
+
+  // Nobody but the dead fits both the spoons and all that the guests could say.
+  claim every other: Night {
+    if fits(other, result.evidence.spoons, []) and answer_alike(other, result.night) {
+      other.hands.dead == result.night.hands.dead
+    }
+  } by {
+    winnable_has_one_answer(other, result.night, result.evidence.spoons, result.evidence.heard, 3)
+  }
 
   Game.of(deal(edit rng))
 }
@@ -64,6 +74,11 @@ pub fn Game.accuse(self, named: Person) -> Ending {
   claim result.night == @night and result.named == named
   claim (result.verdict is :wrong) == (named != @night.hands.dead)
   claim (result.verdict is :proved) == is_proved(named, @evidence.spoons, @evidence.heard)
+  claim every person: Person {
+    result.suspects.has(person) == any night: Night {
+      fits(night, @evidence.spoons, @evidence.heard) and night.hands.dead == person
+    }
+  }
 
   // Nobody living is ever said to have been proved dead.
   claim if result.verdict is :proved { named == @night.hands.dead }

@@ -26,6 +26,35 @@ pub spec fn is_winnable(spoons: [Remains; 5], heard: [Testimony], questions: Int
     })
 }
 
+// No question can tell these nights apart.
+pub spec fn answer_alike(one: Night, other: Night) -> Bool {
+  every question: Question { answer(one, question) == answer(other, question) }
+}
+
+// If some questions are enough for a proof, then all of them together leave just one person.
+pub proof fn winnable_has_one_answer(
+  one: Night,
+  other: Night,
+  spoons: [Remains; 5],
+  heard: [Testimony],
+  questions: Int,
+) {
+  require fits(one, spoons, heard) and fits(other, spoons, heard) and answer_alike(one, other)
+  require is_winnable(spoons, heard, questions)
+  claim one.hands.dead == other.hands.dead
+  decreases max(questions, 0)
+
+  if questions > 0 {
+    prove every question: Question {
+      if is_winnable(spoons, heard + [answer(one, question)], questions - 1) {
+        one.hands.dead == other.hands.dead
+      }
+    } by {
+      winnable_has_one_answer(one, other, spoons, heard + [answer(one, question)], questions - 1)
+    }
+  }
+}
+
 const all_questions: List<Question> = Person.all.flat_map(person => questions_for(person))
 
 fn agree_on_the_dead(nights: [Night]) -> Bool {
