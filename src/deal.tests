@@ -13,7 +13,7 @@ test "several people fit at first, and just the dead one fits every answer" {
   var evidence = at_lamplight(night)
   expect evidence.suspects().size >= 5
 
-  evidence.heard = Person.all.flat_map(person => questions_for(person)).map(q => answer(night, q))
+  evidence.heard = all_questions().map(q => answer(night, q))
   expect evidence.suspects() == [night.hands.dead]
 }
 
@@ -24,4 +24,13 @@ test "anyone may be dead, and the dead may have the gloves, the teacup or neithe
   expect dealt_hands.any(hands => hands.dead == hands.gloved)
   expect dealt_hands.any(hands => hands.dead == hands.teacup.holder)
   expect dealt_hands.any(hands => hands.dead != hands.gloved and hands.dead != hands.teacup.holder)
+}
+
+// `deal` is proved to choose `next_person`, so this needn't deal the suppers.
+test "each of the six is dead in a sixth of the suppers" {
+  var deaths = [0; 6]
+  for seed in 0..600_000 { deaths[Int(next_person(random.new(seed)))] += 1 }
+
+  // Fair draws would stray by about 290.
+  expect deaths.all(count => 99_000 <= count <= 101_000)
 }

@@ -13,6 +13,13 @@ test "the rules come before the evidence, and the end of input ends the game" wi
   })
 }
 
+test "without a number, each run has a new supper" with scenarios {
+  on_machine(() => {
+    titles = List.filled_by(3, _ => "{run_command("").stdout.cut('\n').0}")
+    expect Set.of(titles).size == 3
+  })
+}
+
 test "each line is answered as it arrives" with scenarios {
   on_machine(() => {
     game = start_command("--supper 1")

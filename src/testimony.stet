@@ -32,6 +32,12 @@ pub fn questions_for(person: Person) -> List<Question> {
   [Question.hands(person)] + Spoon.all.map(spoon => Question.spoon(person, spoon))
 }
 
+pub fn all_questions() -> List<Question> {
+  claim every question: Question { result.has(question) }
+
+  Person.all.flat_map(person => questions_for(person))
+}
+
 pub fn holding(hands: Hands, person: Person) -> Holding {
   if hands.gloved == person { return :gloves }
   if hands.teacup.holder == person { :teacup(hands.teacup.before) } else { :nothing }
