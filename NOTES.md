@@ -30,6 +30,7 @@
 - What you did yourself is in the notes from the start, and asking yourself is free.
 - A question costs one even if its answer could have been deduced. Only an exact repeat is free.
 - The notes fill in routes from what was said, by elimination too, but never from the warmth.
+  Whoever speaks of the teacup has said that they took the next spoon.
 - A line that could mean two questions, or two names, is refused. A slip that spells another word
   that the host knows, such as "mr" for "dr", is read as it's typed.
 - The first line only puts out the lamps, whatever it says, unless it's `quit`.

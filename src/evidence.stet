@@ -59,11 +59,17 @@ fn agrees_on_hands(testimony: Testimony, hands: Hands) -> Bool {
   testimony is not :held(person, held) or holding(hands, person) == held
 }
 
+// To speak of the teacup is also to say which spoon was taken next.
+fn agrees_on_teacup(testimony: Testimony, spoon: Spoon, route: Route) -> Bool {
+  testimony is not :held(person, :teacup(next)) or next != spoon or route.has(person)
+}
+
 fn Evidence.allows_route(self, spoon: Spoon, route: Route) -> Bool {
   remains = @remains(spoon)
   route.is_legal()
     and (route.first, route.last, route.size()) == (remains.first, remains.last, remains.hands)
     and @heard.all(testimony => agrees_on_route(testimony, spoon, route))
+    and @heard.all(testimony => agrees_on_teacup(testimony, spoon, route))
 }
 
 fn routes_between(first: Person, last: Person) -> List<Route> {
