@@ -1,7 +1,9 @@
 // Which questions are sure to end in proof. This sees only the evidence, as the player does.
+part strategy_lemmas
+
 import ./evidence { Evidence, Remains, fits }
 import ./night { Night, Person }
-import ./testimony { Question, Testimony, answer, questions_for }
+import ./testimony { Question, Testimony, all_questions, answer }
 
 pub type Advice = name_them | ask(Question) | too_late
 
@@ -31,32 +33,6 @@ pub spec fn answer_alike(one: Night, other: Night) -> Bool {
   every question: Question { answer(one, question) == answer(other, question) }
 }
 
-// If some questions are enough for a proof, then all of them together leave just one person.
-pub proof fn winnable_has_one_answer(
-  one: Night,
-  other: Night,
-  spoons: [Remains; 5],
-  heard: [Testimony],
-  questions: Int,
-) {
-  require fits(one, spoons, heard) and fits(other, spoons, heard) and answer_alike(one, other)
-  require is_winnable(spoons, heard, questions)
-  claim one.hands.dead == other.hands.dead
-  decreases max(questions, 0)
-
-  if questions > 0 {
-    prove every question: Question {
-      if is_winnable(spoons, heard + [answer(one, question)], questions - 1) {
-        one.hands.dead == other.hands.dead
-      }
-    } by {
-      winnable_has_one_answer(one, other, spoons, heard + [answer(one, question)], questions - 1)
-    }
-  }
-}
-
-const all_questions: List<Question> = Person.all.flat_map(person => questions_for(person))
-
 fn agree_on_the_dead(nights: [Night]) -> Bool {
   nights.all(night => night.hands.dead == nights[0].hands.dead)
 }
@@ -77,11 +53,18 @@ spec fn is_settled(nights: [Night], questions: Int) -> Bool {
     })
 }
 
-fn can_settle(nights: [Night], questions: Size) -> Bool {
-  claim if result { is_settled(nights, questions) }
+// Whether the question's answer is in doubt, and every answer can be followed up in time.
+spec fn is_worth_asking(question: Question, nights: [Night], left: Int) -> Bool {
+  (any night in nights { answer(night, question) != answer(nights[0], question) })
+    and every night in nights { is_settled(answering_like(night, question, nights), left) }
+}
 
-  agree_on_the_dead(nights)
-    or (questions > 0 and all_questions.any(question => is_safe(question, nights, questions - 1)))
+fn can_settle(nights: [Night], questions: Size) -> Bool {
+  claim result == is_settled(nights, questions)
+
+  if agree_on_the_dead(nights) { return true }
+  proof if is_settled(nights, questions) { some_question_is_worth_asking(nights, questions) }
+  questions > 0 and all_questions().any(question => is_safe(question, nights, questions - 1))
 }
 
 // Whether every answer to the question can be followed up with the questions that will be left.
@@ -90,44 +73,21 @@ fn is_safe(question: Question, nights: [Night], left: Size) -> Bool {
     every night in nights { is_settled(answering_like(night, question, nights), left) }
   }
 
+  claim if is_worth_asking(question, nights, left) { result }
+
   // A question whose answer is already certain would only be wasted.
   groups = nights.group_by(night => answer(night, question))
+
+  // These steps keep the proof quick: two answers make two groups, and each group is one answer's.
+  prove every night in nights {
+    if answer(night, question) != answer(nights[0], question) { groups.size > 1 }
+  }
+
+  prove every _, group in groups {
+    nights.has(group[0]) and identical(group, answering_like(group[0], question, nights))
+  }
+
   groups.size > 1 and groups.all((_, group) => can_settle(group, left))
-}
-
-proof fn settled_is_winnable(
-  nights: [Night],
-  spoons: [Remains; 5],
-  heard: [Testimony],
-  questions: Int,
-) {
-  require every night: Night {
-    if fits(night, spoons, heard) { nights.has(night) }
-  }
-
-  require is_settled(nights, questions)
-  claim is_winnable(spoons, heard, questions)
-  decreases max(questions, 0)
-
-  if every night in nights { night.hands.dead == nights[0].hands.dead } {
-    // The base case: every night that fits is in the list, and they all name the same person.
-    prove is_proved(if nights.size == 0 { Person.you } else { nights[0].hands.dead }, spoons, heard)
-  } else {
-    prove every question: Question {
-      every night: Night {
-        if is_settled(answering_like(night, question, nights), questions - 1) {
-          is_winnable(spoons, heard + [answer(night, question)], questions - 1)
-        }
-      }
-    } by {
-      settled_is_winnable(
-        answering_like(night, question, nights),
-        spoons,
-        heard + [answer(night, question)],
-        questions - 1,
-      )
-    }
-  }
 }
 
 // The fewest questions that are sure to end in proof, or none if that's more than `limit`.
@@ -152,13 +112,16 @@ pub fn advise(evidence: Evidence, questions_left: Size) -> Advice {
   claim (result is :name_them)
     == any person: Person { is_proved(person, evidence.spoons, evidence.heard) }
   claim if result is :ask(question) {
-    any left in 0..questions_left {
-      every night: Night {
-        if fits(night, evidence.spoons, evidence.heard) {
-          is_winnable(evidence.spoons, evidence.heard + [answer(night, question)], left)
-        }
+    questions_left > 0 and every night: Night {
+      if fits(night, evidence.spoons, evidence.heard) {
+        is_winnable(evidence.spoons, evidence.heard + [answer(night, question)], questions_left - 1)
       }
     }
+  }
+
+  // The host never gives up while a proof is still certain.
+  claim if result is :too_late {
+    not is_winnable(evidence.spoons, evidence.heard, questions_left)
   }
 
   nights = evidence.possible_nights()
@@ -172,21 +135,29 @@ pub fn advise(evidence: Evidence, questions_left: Size) -> Advice {
   }
 
   for left in 0..questions_left {
-    question = all_questions.first_where(each => is_safe(each, nights, left)) else continue
+    invariant not is_settled(nights, left)
+
+    proof if is_settled(nights, left + 1) { some_question_is_worth_asking(nights, left + 1) }
+    question = all_questions().first_where(each => is_safe(each, nights, left)) else continue
     prove every night: Night {
       if fits(night, evidence.spoons, evidence.heard) {
-        is_winnable(evidence.spoons, evidence.heard + [answer(night, question)], left)
+        is_winnable(evidence.spoons, evidence.heard + [answer(night, question)], questions_left - 1)
       }
     } by {
+      spare_question_does_no_harm(answering_like(night, question, nights), left, questions_left - 1)
       settled_is_winnable(
         answering_like(night, question, nights),
         evidence.spoons,
         evidence.heard + [answer(night, question)],
-        left,
+        questions_left - 1,
       )
     }
 
     return :ask(question)
+  }
+
+  proof if is_winnable(evidence.spoons, evidence.heard, questions_left) {
+    winnable_is_settled(nights, evidence.spoons, evidence.heard, questions_left)
   }
 
   :too_late

@@ -4,7 +4,7 @@ import ./samples { sample_night }
 // A slow search that skips no question, and works out the suspects afresh after each answer.
 fn model_can_win(evidence: Evidence, questions: Int) -> Bool {
   if evidence.suspects().size == 1 { return true }
-  questions > 0 and all_questions.any(question => {
+  questions > 0 and all_questions().any(question => {
     answers = Set.of(evidence.possible_nights().map(night => answer(night, question)))
     answers.all(heard => {
       model_can_win(Evidence { ..evidence, heard: evidence.heard + [heard] }, questions - 1)
@@ -14,7 +14,7 @@ fn model_can_win(evidence: Evidence, questions: Int) -> Bool {
 
 test "the search agrees with a slow one, after any first question" {
   var evidence = at_lamplight(sample_night())
-  evidence.heard.push(answer(sample_night(), each(all_questions)))
+  evidence.heard.push(answer(sample_night(), each(all_questions())))
   limit = Size(each(0..=1))
   expect (questions_needed(evidence, limit) is not none) == model_can_win(evidence, limit)
   expect (advise(evidence, limit) is not :too_late) == model_can_win(evidence, limit)
