@@ -1,3 +1,6 @@
+import ./commands
+import ./testimony { all_questions }
+
 test "each kind of answer is put into words" {
   expect spoken(:handled(:fenn, :red, :passed(:ashby, :you)), 0)
     == "Dr Fenn opens her eyes. She was only resting them. "
@@ -14,4 +17,9 @@ test "lists read as English" {
   expect listed(["a"], "or") == "a"
   expect listed(["a", "b"], "or") == "a or b"
   expect listed(["a", "b", "c"], "and") == "a, b and c"
+}
+
+test "any question that's recommended can be typed as it's worded" {
+  question = each(all_questions())
+  expect commands.parse("ask {about(question)}") == :ask(question)
 }

@@ -1,14 +1,15 @@
 // The last spoon.
 import ./cast { full_name, listed }
-import ./evidence { at_lamplight }
-import ./game { Ending, questions_allowed }
+import ./deal { par }
+import ./evidence { Evidence, at_lamplight, fits }
+import ./game { Ending }
 import ./last_words { farewells, farewells_each, retort }
 import ./night { Hands, Night, Person }
 import ./notebook
 import ./pictures { Ink, cold_palm }
 import ./prose { paragraphs }
-import ./strategy { advise }
-import ./testimony { answer }
+import ./strategy { advise, is_proved, is_winnable }
+import ./testimony { Question, answer }
 
 fn holds_out_palm(person: Person, hands: Hands) -> Text {
   name = full_name(person)
@@ -56,14 +57,37 @@ fn judgment(ending: Ending) -> Text {
   }
 }
 
-// The questions that the host's hints would have led to.
-fn way_to_prove(night: Night) -> Text {
-  var evidence = at_lamplight(night), asked = List<Text>()
-  while advise(evidence, questions_allowed - asked.size) is :ask(question) {
-    evidence.heard.push(answer(night, question))
-    asked.push(cast.about(question))
+// The questions that the host's hints would have led to, from the opening evidence.
+fn proving_questions(night: Night, opening: Evidence) -> List<Question> {
+  claim result.size <= par
+  claim if fits(night, opening.spoons, opening.heard)
+      and is_winnable(opening.spoons, opening.heard, par) {
+    is_proved(
+      night.hands.dead,
+      opening.spoons,
+      opening.heard + result.map(question => answer(night, question)),
+    )
   }
 
+  var evidence = copy opening, asked = List<Question>()
+  while advise(evidence, par - asked.size) is :ask(question) {
+    invariant asked.size <= par and evidence.spoons == opening.spoons
+    invariant evidence.heard == opening.heard + asked.map(each => answer(night, each))
+    invariant if fits(night, opening.spoons, opening.heard)
+        and is_winnable(opening.spoons, opening.heard, par) {
+      fits(night, evidence.spoons, evidence.heard)
+        and is_winnable(evidence.spoons, evidence.heard, par - asked.size)
+    }
+
+    evidence.heard.push(answer(night, question))
+    asked.push(question)
+  }
+
+  asked
+}
+
+fn way_to_prove(night: Night) -> Text {
+  asked = proving_questions(night, at_lamplight(night)).map(question => cast.about(question))
   "You could have proved it by asking {asked.join(", then ")}."
 }
 

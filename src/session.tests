@@ -83,13 +83,20 @@ test "the host admits it when the questions have been wasted" {
 }
 
 test "an ending without proof lists questions that do prove it" {
-  var session = begun()
+  set_time_limit(120s)
+  var start = Session.new(each(0..8), :plain)
+  _ = start.respond("")
+
+  // The list starts afresh, whatever has been asked.
+  var session = copy start
+  _ = session.respond("ask orme blue")
   questions =
     between(session.respond("name me"), "proved it by asking ", ".") else panic("none listed")
 
-  session = begun()
+  session = start
   for question in questions.split_text(", then ") { _ = session.respond("ask {question}") }
   expect session.game.evidence.suspects().size == 1
+  expect session.game.questions_left == 4 - questions.split_text(", then ").size
 }
 
 // All that's printed, from the title on.
