@@ -2,10 +2,13 @@
 """Plays the built program as a careful player would, knowing only what's on the screen.
 
 The rules here are written from the host's speech, and share nothing with the program's solver. It
-starts from the opening notes, and after that it listens only to what the guests say.
+starts from the opening notes, and after that it listens only to what the guests say. Once the
+ending has shown what happened, it plays that supper again carelessly, and checks each answer, each
+page of notes and the verdict against the truth.
 """
 import itertools
 import os
+import random
 import re
 import subprocess
 import sys
@@ -106,9 +109,15 @@ def sure_question(nights, left):
     return None
 
 
+def narrowed(nights, night, questions):
+    """The nights that answer these questions as `night` does."""
+    return [n for n in nights if all(answer(n, q) == answer(night, q) for q in questions)]
+
+
 def solve(number):
+    """Proves who is dead. Returns the nights that the opening allowed, and the ending."""
     supper = Supper(number)
-    nights = explanations(supper.say(""))
+    nights = opening = explanations(supper.say(""))
     assert len(suspects(nights)) >= 5, number
 
     left = 3
@@ -123,8 +132,105 @@ def solve(number):
     ending = supper.say("name " + dead)
     assert "PROVED." in ending and "perfectly whole" in ending, f"supper {number}: {ending}"
     assert supper.process.wait() == 0
-    return dead
+    return opening, ending
 
 
-count = int(sys.argv[1]) if len(sys.argv) > 1 else 60
-assert {solve(number) for number in range(count)} == set(PEOPLE)
+def find_teacup(number):
+    """An ending shows the teacup only if the dead had it, so this asks everyone."""
+    for people in PEOPLE[:4], PEOPLE[4:]:
+        supper = Supper(number)
+        supper.say("")
+        said = [(p, understand(supper.say(f"ask {p} hands"), "hands")) for p in people]
+        supper.say("quit")
+        supper.process.wait()
+        for person, thing in said:
+            if thing in SPOONS:
+                return [person, thing]
+
+
+def what_happened(number, ending):
+    rows = re.findall(r"^  \w+ +\d +\d +\d +(.*)$", ending, re.M)
+    routes = tuple(tuple(re.findall(r"\w+", row)) for row in rows)
+    [gloved] = set(re.findall(r"\((\w+)\)", " ".join(rows)))
+    return re.search("It was " + NAME, ending)[1], gloved, find_teacup(number), routes
+
+
+def check_notes(screen, night, asked):
+    """The notes have to show the player's own part and these answers, and nothing else."""
+    dead, gloved, teacup, routes = night
+    asked = [("you", topic) for topic in ["hands"] + SPOONS] + asked
+    spoke = [person for person, topic in asked if topic == "hands"]
+    expected = ["Spoon Hands Drops Cold Route"]
+    for spoon, route in zip(SPOONS, routes):
+        ways = [way for way in itertools.permutations(PEOPLE, len(route))
+                if (way[0], way[-1]) == (route[0], route[-1])
+                and (teacup[0] not in spoke or teacup[1] != spoon or teacup[0] in way)
+                and all(answer((dead, gloved, teacup, [way] * 5), q) == answer(night, q)
+                        for q in asked if q[1] == spoon)]
+        places = [set(place) for place in zip(*ways)]
+        names = " > ".join(name if len(place) == 1 else "?" for name, place in zip(route, places))
+        open_places = [place for place in places if len(place) > 1]
+        unplaced = "/".join(p for p in PEOPLE if any(p in place for place in open_places))
+        cold = sum(p == gloved or (p == dead and [p, spoon] != teacup) for p in route)
+        row = f"{spoon} {len(route)} {len(route) - cold} {cold} {names}"
+        expected.append(f"{row} ({unplaced})" if unplaced else row)
+
+    expected.append("Gloves: " + (gloved if gloved in spoke else "?"))
+    tea = f"{teacup[0]}, just before {teacup[1]}"
+    expected.append("Teacup: " + (tea if teacup[0] in spoke else "?"))
+    neither = [person for person in spoke if person not in (gloved, teacup[0])]
+    expected += ["Neither: " + ", ".join(neither)] if neither else []
+    shown = re.search(r"^  Spoon .*?(?=\n\n)", screen, re.M | re.S)[0]
+    assert [" ".join(line.split()) for line in shown.splitlines()] == expected, (screen, expected)
+
+
+def check_mystery(night, opening):
+    dead, _, _, routes = night
+    assert night in opening
+    assert [len(route) for route in routes] == [3, 3, 4, 4, 4]
+    assert all(sum(person in route for route in routes) >= 2 for person in PEOPLE)
+    assert all(len(suspects(narrowed(opening, night, [q]))) > 1 for q in QUESTIONS)
+    assert suspects(narrowed(opening, night, QUESTIONS)) == {dead}
+
+
+def blunder(number, night, opening):
+    """Asks at random, and then names the dead or anyone at all. Returns the verdict."""
+    rng, supper, dead = random.Random(number), Supper(number), night[0]
+    check_notes(supper.say(""), night, [])
+    asked = rng.sample(QUESTIONS, 4)
+    for count, question in enumerate(asked, 1):
+        reply = supper.say("ask %s %s" % question)
+        assert understand(reply, question[1]) == answer(night, question), reply
+        check_notes(reply, night, asked[:count])
+    for command in "notes", "look":
+        check_notes(supper.say(command), night, asked)
+
+    named = rng.choice([dead, rng.choice(PEOPLE)])
+    ending = " ".join(supper.say("name " + named).split())
+    assert supper.process.wait() == 0
+    left = suspects(narrowed(opening, night, asked))
+    verdict = "WRONG" if named != dead else "PROVED" if left == {dead} else "A LUCKY GUESS"
+    assert re.findall(f"(WRONG|PROVED|A LUCKY GUESS)\\. It was {NAME}", ending) == [(verdict, dead)]
+    assert ("already cleared" in ending) == (named not in left), ending
+    if verdict == "A LUCKY GUESS":
+        others = re.search(r"it could have been (.*?)\.", ending)[1]
+        assert set(re.findall("|".join(PEOPLE), others)) == left - {dead}, ending
+    if verdict != "PROVED":
+        advice = re.search(r"could have proved it by asking (.*?)\.", ending)[1]
+        listed = re.findall(NAME + r" about (?:the )?(\w+)", advice)
+        assert len(listed) <= 3 and suspects(narrowed(opening, night, listed)) == {dead}, ending
+    return verdict
+
+
+deaths, verdicts = set(), set()
+for number in range(int(sys.argv[1]) if len(sys.argv) > 1 else 60):
+    try:
+        opening, ending = solve(number)
+        night = what_happened(number, ending)
+        check_mystery(night, opening)
+        deaths.add(night[0])
+        verdicts.add(blunder(number, night, opening))
+    except Exception:
+        print(f"in supper {number}:", file=sys.stderr)
+        raise
+assert deaths == set(PEOPLE) and len(verdicts) == 3, (deaths, verdicts)

@@ -16,3 +16,15 @@ cmp first second
 # A line of ten million bytes is only a misunderstanding.
 { echo; head -c 10000000 /dev/zero | tr '\0' x; echo; } | "$PROGRAM" --supper 1 > long
 grep -q "doesn't follow" long
+
+# So is a question of a million words, if the last is misspelled.
+{ echo; printf 'ask fenn hands '; yes your | head -n 1000000 | tr '\n' ' '; echo rde; } |
+  "$PROGRAM" --supper 1 > long
+grep -q "doesn't know one of those words" long
+tail -n 1 long | grep -q '4 questions left'
+
+# A folder is input that can't be read.
+status=0
+"$PROGRAM" --supper 1 < . > unread 2> complaint || status=$?
+test "$status" = 1
+grep -q '^coldest-hand: ' complaint
