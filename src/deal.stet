@@ -82,14 +82,6 @@ fn is_interesting(night: Night, evidence: Evidence) -> Bool {
   if suspects < fewest_suspects { return false }
 
   rivals = nights.filter(other => other.hands.dead != night.hands.dead)
-  prove every question: Question {
-    every rival in rivals {
-      if answer(rival, question) == answer(night, question) {
-        fits(rival, evidence.spoons, evidence.heard + [answer(night, question)])
-      }
-    }
-  }
-
   all_questions().all(question => {
     rivals.any(rival => answer(rival, question) == answer(night, question))
   })

@@ -71,7 +71,6 @@ fn proving_questions(night: Night, opening: Evidence) -> List<Question> {
 
   var evidence = copy opening, asked = List<Question>()
   while advise(evidence, par - asked.size) is :ask(question) {
-    invariant asked.size <= par and evidence.spoons == opening.spoons
     invariant evidence.heard == opening.heard + asked.map(each => answer(night, each))
     invariant if fits(night, opening.spoons, opening.heard)
         and is_winnable(opening.spoons, opening.heard, par) {

@@ -64,7 +64,13 @@ fn can_settle(nights: [Night], questions: Size) -> Bool {
 
   if agree_on_the_dead(nights) { return true }
   proof if is_settled(nights, questions) { some_question_is_worth_asking(nights, questions) }
-  questions > 0 and all_questions().any(question => is_safe(question, nights, questions - 1))
+  if questions == 0 { return false }
+
+  for question in all_questions() {
+    if is_safe(question, nights, questions - 1) { return true }
+  }
+
+  false
 }
 
 // Whether every answer to the question can be followed up with the questions that will be left.
@@ -78,11 +84,18 @@ fn is_safe(question: Question, nights: [Night], left: Size) -> Bool {
   // A question whose answer is already certain would only be wasted.
   groups = nights.group_by(night => answer(night, question))
 
-  // These steps keep the proof quick: two answers make two groups, and each group is one answer's.
+  // These three steps keep the proof quick. Two answers make two groups.
   prove every night in nights {
     if answer(night, question) != answer(nights[0], question) { groups.size > 1 }
   }
 
+  // Every night is in the group for its answer.
+  prove every night in nights {
+    groups.get(answer(night, question)) is some(group)
+      and identical(group, answering_like(night, question, nights))
+  }
+
+  // And every group is for some night's answer.
   prove every _, group in groups {
     nights.has(group[0]) and identical(group, answering_like(group[0], question, nights))
   }
@@ -125,14 +138,7 @@ pub fn advise(evidence: Evidence, questions_left: Size) -> Advice {
   }
 
   nights = evidence.possible_nights()
-  if agree_on_the_dead(nights) {
-    prove is_proved(
-      if nights.size == 0 { Person.you } else { nights[0].hands.dead },
-      evidence.spoons,
-      evidence.heard,
-    )
-    return :name_them
-  }
+  if agree_on_the_dead(nights) { return :name_them }
 
   for left in 0..questions_left {
     invariant not is_settled(nights, left)

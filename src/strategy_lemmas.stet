@@ -70,8 +70,6 @@ proof fn some_question_is_worth_asking(nights: [Night], questions: Int) {
       if every night in nights { answer(night, question) == answer(nights[0], question) } {
         identical(answering_like(nights[0], question, nights), nights)
       }
-    } by {
-      filter_all(nights, other => answer(other, question) == answer(nights[0], question))
     }
   }
 }
