@@ -19,25 +19,51 @@ It needs a UTF-8 terminal of 80 columns. Press Enter to begin, and then type:
 | `name fenn`, `name me` | Ends the game: proved, a lucky guess, or wrong |
 | `look`, `notes`, `rules`, `hint`, `help`, `quit` | These cost nothing |
 
+A question may be a sentence, such as `ask Dr Fenn who gave her the red spoon`. If it names two guests
+or two topics, or has a word that the host doesn't know, it's refused and costs nothing.
+
 ## What's proved
-- A spoon loses a drop for each warm palm, and none for gloves or for the dead, except on the dead's
-  one pass after the teacup.
-- Every answer is true, and is the same whoever is dead. What you've seen and heard never rules out
-  what really happened.
-- Every supper can be solved without luck in three of your four questions: there's a way of asking
-  that leaves exactly one person who could be dead, whatever the answers are. Each supper is checked
-  for this as it's dealt, by a search that's proved to overlook no explanation of the evidence.
-- The verdict is "proved" just when nobody else could be dead, and "wrong" just when you named
+These hold for every call that returns. None says that the program finishes, or never panics.
+
+- **Warmth.** A spoon loses a drop for each warm palm, and none for gloves or for the dead, except on
+  the dead's one pass after the teacup.
+- **Truth.** Every answer is true, and is the same whoever is dead. You start with your own memories
+  and nobody else's. What you've seen and heard never rules out what really happened.
+- **One answer.** In every supper, the dead person is the only one who fits both the spoons and all
+  that the guests could say.
+- **No luck.** Every supper can be solved in three of your four questions: there's a way of asking
+  that leaves exactly one person who could be dead, whatever the answers are.
+- **A real mystery.** Everyone handles at least two spoons, at least five people are suspects at
+  first, and no single answer settles it. The red and yellow spoons meet three hands, and the others
+  four. The dead is whoever the first random draw chose, however many nights are then thrown away.
+- **The verdict** is "proved" just when nobody else could be dead, and "wrong" just when you named
   someone living.
-- A new question costs one, and a repeated one costs nothing.
-- A question that's hinted at keeps a proof within reach, whatever its answer.
+- **The cost.** A line costs one just when it's read as a new question and you have one left. Any
+  other line leaves your questions and your evidence as they were. A sentence is only read as a
+  question if all its words are known, and none of them names another guest or topic.
+- **The secret.** Two nights with the same evidence print the same lines, in color or not, until you
+  name someone or get an answer that differs. That's for the same supper number. It doesn't cover
+  how long a reply takes, or what you might infer from knowing how suppers are dealt.
+- **Hints.** A question that's hinted at keeps a proof within reach, whatever its answer. The host
+  says that it's too late only when no way of asking is sure to work. The questions in "You could have
+  proved it by asking" are at most three, and their answers do prove it.
+
+"One answer", "No luck" and the spoons and suspects of "A real mystery" hold because each supper is
+checked as it's dealt, and dealt again if it fails. What's proved is that those checks are right, and
+overlook no explanation of the evidence.
 
 ## What's only tested
-- That dealing finishes (in well under a second, in hundreds of trials), and that anyone may be dead.
-- That the host has a hint whenever a proof is still certain.
-- Reading your commands, that mistakes cost nothing, and all of the words, notes and pictures.
+- That dealing finishes (in well under a second, in hundreds of trials), and that the first draw is
+  fair, by counting it over 600,000 supper numbers.
+- Splitting a line into words, and what each word means. The tests try every one-key slip in some
+  twenty lines. A slip that spells another known word, such as "mr" for "dr", is read as it's typed.
+- That the notes show all that was said and nothing else. They're read back after every answer on
+  random nights, and compared with a plain model.
+- Putting answers, hints and verdicts into words, the pictures, and the loop in src/main.stet that
+  reads and prints the lines.
 - That the rules in the proofs are the ones that the host explains. test/detective.py has its own
-  copy of them, and solves the built game from the screen alone.
+  copy of them, and solves 60 suppers of the built game from the screen alone. It then plays each
+  again at random, and checks every answer, page of notes and verdict against what really happened.
 
-The real night is private to src/game.stet until you name someone, so the notes and hints are made
-from the evidence alone.
+The real night is private to src/game.stet until you name someone. The proofs about whole lines of
+play are in src/fair_play.stet.
