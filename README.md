@@ -25,8 +25,8 @@ or two topics, or has a word that the host doesn't know, it's refused and costs 
 ## What's proved
 These hold for every call that returns. None says that the program finishes, or never panics.
 
-- **Warmth.** A spoon loses a drop for each warm palm, and none for gloves or for the dead, except on
-  the dead's one pass after the teacup.
+- **Warmth.** A spoon loses a drop for each warm palm, and none for gloves or for the dead, except
+  on the dead's one pass after the teacup.
 - **Truth.** Every answer is true, and is the same whoever is dead. You start with your own memories
   and nobody else's. What you've seen and heard never rules out what really happened.
 - **One answer.** In every supper, the dead person is the only one who fits both the spoons and all
@@ -38,15 +38,16 @@ These hold for every call that returns. None says that the program finishes, or 
   four. The dead is whoever the first random draw chose, however many nights are then thrown away.
 - **The verdict** is "proved" just when nobody else could be dead, and "wrong" just when you named
   someone living.
-- **The cost.** A line costs one just when it's read as a new question and you have one left. Any
-  other line leaves your questions and your evidence as they were. A sentence is only read as a
-  question if all its words are known, and none of them names another guest or topic.
+- **The cost.** Once the lamps are lit, a line costs one just when it's read as a new question and
+  you have one left. Any other line leaves your questions and your evidence as they were. A sentence
+  is only read as a question if all its words are known, and none of them names another guest or
+  topic.
 - **The secret.** Two nights with the same evidence print the same lines, in color or not, until you
   name someone or get an answer that differs. That's for the same supper number. It doesn't cover
   how long a reply takes, or what you might infer from knowing how suppers are dealt.
 - **Hints.** A question that's hinted at keeps a proof within reach, whatever its answer. The host
-  says that it's too late only when no way of asking is sure to work. The questions in "You could have
-  proved it by asking" are at most three, and their answers do prove it.
+  says that it's too late only when no way of asking is sure to work. The questions in "You could
+  have proved it by asking" are at most three, and their answers do prove it.
 
 "One answer", "No luck" and the spoons and suspects of "A real mystery" hold because each supper is
 checked as it's dealt, and dealt again if it fails. What's proved is that those checks are right, and
