@@ -125,3 +125,8 @@ test "no small word is a slip for a guest, a spoon or a thing that's held" {
   )
   expect slips(word).filter(typed => small_words.has(typed)) == []
 }
+
+test "a guest who is only spoken of isn't the one who is asked" {
+  expect parse("ask me whether I passed the yellow spoon to Lovell") == :ask(:spoon(:you, :yellow))
+  expect parse("ask her whether she passed the red spoon to Orme") fails :ask_whom
+}
