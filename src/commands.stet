@@ -75,6 +75,11 @@ fn is_known(word: Str) -> Bool {
 }
 
 fn parse_question(words: [Str]) -> Question {
+  // The question goes to the first person who is named, and never to one who comes up later.
+  claim if succeeds {
+    words.filter_map(word => person_called(word)).first() == result.witness()
+  }
+
   // No word is passed over that could have meant another guest, or another topic.
   claim if succeeds {
     every word in words {

@@ -130,3 +130,13 @@ test "a guest who is only spoken of isn't the one who is asked" {
   expect parse("ask me whether I passed the yellow spoon to Lovell") == :ask(:spoon(:you, :yellow))
   expect parse("ask her whether she passed the red spoon to Orme") fails :ask_whom
 }
+
+test "whoever else is addressed, the guest in the rest of the sentence is never asked" {
+  guest = each(Person.all[1..]).name
+  rest = each("did you pass red to {guest}", "who gave {guest} the gloves")
+  lines = (small_words + ["", "me", "myself", "you"]).flat_map(word => {
+    ["ask {word} {rest}", "ask the {word} one {rest}"]
+  })
+
+  expect lines.filter(line => question_in(line) is not none) == []
+}
