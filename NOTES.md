@@ -27,7 +27,8 @@
 - Everyone handles at least two spoons, at least five people are suspects at first, and no single
   answer settles it. No proof depends on knowing this.
 - Each of the six is equally likely to be dead.
-- What you did yourself is in the notes from the start, and asking yourself is free.
+- What you did yourself is in the notes from the start, and asking yourself is free, whichever
+  guests the sentence goes on to name.
 - A question costs one even if its answer could have been deduced. Only an exact repeat is free.
 - The notes fill in routes from what was said, by elimination too, but never from the warmth.
   Whoever speaks of the teacup has said that they took the next spoon.

@@ -19,8 +19,9 @@ It needs a UTF-8 terminal of 80 columns. Press Enter to begin, and then type:
 | `name fenn`, `name me` | Ends the game: proved, a lucky guess, or wrong |
 | `look`, `notes`, `rules`, `hint`, `help`, `quit` | These cost nothing |
 
-A question may be a sentence, such as `ask Dr Fenn who gave her the red spoon`. If it names two guests
-or two topics, or has a word that the host doesn't know, it's refused and costs nothing.
+A question may be a sentence that begins with whom you're asking, such as `ask Dr Fenn who gave her the
+red spoon`. If it names a second guest or topic, or has a word that the host doesn't know, it's refused
+and costs nothing.
 
 ## What's proved
 These hold for every call that returns. None says that the program finishes, or never panics.

@@ -74,28 +74,43 @@ fn is_known(word: Str) -> Bool {
     or not word.bytes.any(byte => byte.is_letter())
 }
 
+fn is_title(word: Str) -> Bool { word is "the" | "mr" | "mrs" | "miss" }
+
+// Whether the sentence begins with the one who is asked. "Her who gave Orme the red spoon" doesn't.
+fn begins_with_person(words: [Str]) -> Bool {
+  opening =
+    words.first_where(word => not is_title(word) and word != "about" and topic_called(word) is none)
+  opening is some(word) and person_called(word) is not none
+}
+
 fn parse_question(words: [Str]) -> Question {
   // The question goes to the first person who is named, and never to one who comes up later.
   claim if succeeds {
     words.filter_map(word => person_called(word)).first() == result.witness()
   }
 
-  // No word is passed over that could have meant another guest, or another topic.
+  // No word is passed over that could have meant another topic, or if a guest is asked, another
+  // guest.
   claim if succeeds {
     every word in words {
       is_known(word)
         and (person_called(word) is not some(person)
           or person == :you
+          or result.witness() == :you
           or person == result.witness())
         and (topic_called(word) is not some(topic) or result == topic.put_to(result.witness()))
     }
   }
 
-  // In "ask Fenn did you pass me the red spoon", the pronouns aren't who is being asked.
+  if not begins_with_person(words) { fail Misunderstanding.ask_whom }
   people = words.filter_map(word => person_called(word))
-  guests = people.filter(person => person != :you)
-  witness =
-    only(if guests.is_empty() { people } else { guests }) else fail Misunderstanding.ask_whom
+  witness = people[0]
+
+  // "Me" and "you" aren't a second guest, and asking yourself is free whoever else comes into it.
+  if witness != :you and people.any(person => person != :you and person != witness) {
+    fail Misunderstanding.ask_whom
+  }
+
   topic = only(words.filter_map(word => topic_called(word))) else fail Misunderstanding.ask_what
   if not words.all(word => is_known(word)) { fail Misunderstanding.strange_word }
 
@@ -109,7 +124,7 @@ fn parse_question(words: [Str]) -> Question {
 
 // A name ends the game, so nothing but a title may stand beside it.
 fn parse_name(words: [Str]) -> Person {
-  names = words.filter(word => word is not "the" | "mr" | "mrs" | "miss")
+  names = words.filter(word => not is_title(word))
   people = names.filter_map(word => person_called(word))
   if people.size < names.size { fail Misunderstanding.name_whom }
   only(people) else fail Misunderstanding.name_whom

@@ -2,6 +2,7 @@ test "a question may be short or a whole sentence" {
   line = each(
     "ask fenn red",
     "fenn red",
+    "ask red fenn",
     "  ASK Dr. Fenn about the red spoon? ",
     "ask the doctor: did you pass me the red one",
   )

@@ -60,7 +60,7 @@ pub fn help() -> List<Text> {
 pub table correction(mistake: Misunderstanding) -> Str {
   :unknown      => "Madame Lecoq doesn't follow. Try \"ask fenn red\", \"ask fenn hands\", \"name fenn\" or \"help\"."
   :strange_word => "Madame Lecoq doesn't know one of those words, and won't spend your question on a guess. A guest and a topic are enough, as in \"ask fenn red\"."
-  :ask_whom     => "Ask one guest: Ashby, Crewe, Fenn, Lovell or Orme."
+  :ask_whom     => "Begin with the one whom you're asking, and name no other guest: Ashby, Crewe, Fenn, Lovell or Orme."
   :ask_what     => "Ask about one thing: red, yellow, green, blue, violet or hands."
   :name_whom    => "Name one person, and nothing more: Ashby, Crewe, Fenn, Lovell, Orme or me."
 }
