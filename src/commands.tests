@@ -141,3 +141,10 @@ test "whoever else is addressed, the guest in the rest of the sentence is never 
 
   expect lines.filter(line => question_in(line) is not none) == []
 }
+
+test "a number, a picture or a word in another alphabet isn't skipped" {
+  line =
+    each("ask fenn who held spoon 3", "ask fenn who held the 🔴 spoon", "ask fenn red or синий")
+
+  expect parse(line) fails :strange_word
+}
