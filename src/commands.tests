@@ -148,3 +148,12 @@ test "a number, a picture or a word in another alphabet isn't skipped" {
 
   expect parse(line) fails :strange_word
 }
+
+test "a word that's neither English nor punctuation is never passed over" (stray: Char) {
+  if stray.lower_ascii() is 'a'..='z' or " \t.,;:!?'\"-–—&/".contains("{stray}") { return }
+
+  words = each(plain_questions).0.words().list()
+  for at in 1..=words.size {
+    expect question_in("{words[..at].join(" ")} {stray} {words[at..].join(" ")}") is none
+  }
+}
