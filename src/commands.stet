@@ -71,7 +71,7 @@ fn is_known(word: Str) -> Bool {
   person_called(word) is not none
     or topic_called(word) is not none
     or small_words.any(small => small == word)
-    or not word.bytes.any(byte => byte.is_letter())
+    or word is "-" | "--" | "–" | "—" | "&" | "/"
 }
 
 fn is_title(word: Str) -> Bool { word is "the" | "mr" | "mrs" | "miss" }
