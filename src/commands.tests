@@ -157,3 +157,13 @@ test "a word that's neither English nor punctuation is never passed over" (stray
     expect question_in("{words[..at].join(" ")} {stray} {words[at..].join(" ")}") is none
   }
 }
+
+test "asking who held a spoon isn't asking about gloves and tea" {
+  line = each(
+    "ask fenn who held the first spoon",
+    "ask fenn who did you hand it to",
+    "ask fenn which spoons she held",
+  )
+
+  expect parse(line) fails :ask_what
+}
