@@ -167,3 +167,27 @@ test "asking who held a spoon isn't asking about gloves and tea" {
 
   expect parse(line) fails :ask_what
 }
+
+test "a question about a spoon is never charged until it says which" {
+  spoon = each(
+    "the spoon",
+    "any spoons",
+    "it",
+    "them",
+    "this",
+    "that",
+    "these",
+    "my one",
+    "the first",
+    "the next",
+    "the last",
+    "the other",
+    "the ribbon",
+  )
+
+  lines = (small_words + ["hand", "hands", "held", "holding"]).flat_map(verb => {
+    ["ask fenn who {verb} {spoon}", "ask fenn was {spoon} in your {verb}"]
+  })
+
+  expect lines.filter(line => question_in(line) is not none) == []
+}
