@@ -10,7 +10,10 @@
   say so beforehand.
 - How freely may a question be worded? Rule 6 was put first. A word that the host doesn't know could
   be a misspelled guest or spoon, so the question is refused, free of charge, even if that word is
-  good English. The words that she knows are in src/commands.stet.
+  good English. The words that she knows are in src/commands.stet. She goes by the person and the
+  topic, not by the grammar. So a slip that spells another known word, such as "hand" for "had", can
+  still cost a question, and "ask fenn not about red" asks about red. Taking only "ask GUEST TOPIC"
+  would close that, at the price of sentences.
 
 ## What must always hold
 1. The spoons melt just as I was told: a drop for each warm palm, none for gloves, and none for the
@@ -32,8 +35,8 @@
 - A question costs one even if its answer could have been deduced. Only an exact repeat is free.
 - The notes fill in routes from what was said, by elimination too, but never from the warmth.
   Whoever speaks of the teacup has said that they took the next spoon.
-- A line that could mean two questions, or two names, is refused. A slip that spells another word
-  that the host knows, such as "mr" for "dr", is read as it's typed.
+- A line that could mean two questions, or two names, is refused. So is "who held it", or any other
+  question about holding a spoon that doesn't say which.
 - The first line only puts out the lamps, whatever it says, unless it's `quit`.
 - An ending without proof lists the questions that would have given one.
 - The game exits with 0 however it ends, including at the end of input. Input that can't be read

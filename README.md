@@ -58,7 +58,7 @@ overlook no explanation of the evidence.
 - That dealing finishes (in well under a second, in hundreds of trials), and that the first draw is
   fair, by counting it over 600,000 supper numbers.
 - Splitting a line into words, and what each word means. The tests try every one-key slip in some
-  twenty lines. A slip that spells another known word, such as "mr" for "dr", is read as it's typed.
+  twenty lines. A slip that spells another known word, such as "hand" for "had", is read as typed.
 - That the notes show all that was said and nothing else. They're read back after every answer on
   random nights, and compared with a plain model.
 - Putting answers, hints and verdicts into words, the pictures, and the loop in src/main.stet that

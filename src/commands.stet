@@ -27,12 +27,20 @@ fn person_called(word: Str) -> Person? {
 
 type Topic = hands | spoon(Spoon)
 
+fn is_gloves_or_tea(word: Str) -> Bool { word is "glove" | "gloves" | "tea" | "teacup" | "cup" }
+
 fn topic_called(word: Str) -> Topic? {
+  if is_gloves_or_tea(word) { return :hands }
   match word {
-    "hand" | "hands" | "glove" | "gloves" | "tea" | "teacup" | "cup" | "held" | "holding" => :hands
+    "hand" | "hands" | "held" | "holding" => :hands
     "purple" => :spoon(:violet)
     else => :spoon(try Spoon.from_name(word))
   }
+}
+
+fn could_be_a_spoon(word: Str) -> Bool {
+  word is "spoon" | "spoons" | "ribbon" | "one" | "first" | "next" | "last" | "other"
+    or word is "it" | "them" | "this" | "that" | "these"
 }
 
 fn Topic.put_to(self, witness: Person) -> Question {
@@ -113,6 +121,13 @@ fn parse_question(words: [Str]) -> Question {
 
   topic = only(words.filter_map(word => topic_called(word))) else fail Misunderstanding.ask_what
   if not words.all(word => is_known(word)) { fail Misunderstanding.strange_word }
+
+  // Spoons are held and handed too, so "who held it" has yet to say what it's about.
+  if topic == :hands
+      and words.any(word => could_be_a_spoon(word))
+      and not words.any(word => is_gloves_or_tea(word)) {
+    fail Misunderstanding.ask_what
+  }
 
   // "Orme" with a stray space is two words that are both known.
   for at in 1..words.size {

@@ -11,7 +11,13 @@ test "a question may be short or a whole sentence" {
 }
 
 test "gloves and tea are one question" {
-  line = each("orme hands", "ask orme about gloves or tea", "ask Mr Orme what he was holding")
+  line = each(
+    "orme hands",
+    "ask orme about gloves or tea",
+    "ask Mr Orme what he was holding",
+    "ask orme if he was holding something else",
+    "ask orme which spoon he took after the teacup",
+  )
   expect parse(line) == :ask(:hands(:orme))
 }
 
