@@ -43,9 +43,9 @@ These hold for every call that returns. None says that the program finishes, or 
   you have one left. Any other line leaves your questions and your evidence as they were. A sentence
   is only read as a question if all its words are known, and none of them names another guest or
   topic.
-- **The secret.** Two nights with the same evidence print the same lines, in color or not, until you
-  name someone or get an answer that differs. That's for the same supper number. It doesn't cover
-  how long a reply takes, or what you might infer from knowing how suppers are dealt.
+- **The secret.** Two suppers with the same evidence print the same lines, in color or not, apart
+  from the number in the title, until you name someone or get an answer that differs. That doesn't
+  cover how long the game takes to start or reply, or what you might infer from how suppers are dealt.
 - **Hints.** A question that's hinted at keeps a proof within reach, whatever its answer. The host
   says that it's too late only when no way of asking is sure to work. The questions in "You could
   have proved it by asking" are at most three, and their answers do prove it.

@@ -26,16 +26,22 @@ pub fn only_a_new_question_costs(edit session: Session, line: Str) {
   _ = session.respond(line)
 }
 
-// Whether two sessions differ in nothing but the real night.
+// Whether two sessions differ in nothing but the real night and the supper's number. The night can
+// be dealt again from its number, so that has to be kept out of the replies too.
 spec fn look_alike(one: Session, other: Session) -> Bool {
   one.game.evidence == other.game.evidence
     and one.game.questions_left == other.game.questions_left
-    and (one.seed, one.ink, one.phase) == (other.seed, other.ink, other.phase)
+    and (one.ink, one.phase) == (other.ink, other.phase)
 }
 
 pub proof fn opening_hides_the_night(one: Session, other: Session) {
   require look_alike(one, other)
-  claim one.opening() == other.opening()
+  claim if one.seed == other.seed { one.opening() == other.opening() }
+
+  // The number shows in the title, and changes no other line.
+  claim if one.opening() returns lines and other.opening() returns others {
+    lines[1..] == others[1..]
+  }
 }
 
 // Two sessions that look alike print the same lines, and go on looking alike, until a name is given
