@@ -14,6 +14,14 @@
   topic, not by the grammar. So a slip that spells another known word, such as "hand" for "had", can
   still cost a question, and "ask fenn not about red" asks about red. Taking only "ask GUEST TOPIC"
   would close that, at the price of sentences.
+- May a regular player guess "me" without asking anything? Each of the six is equally likely to be
+  dead, but a living player is usually cleared from the start. Over 30,000 suppers, a player who was
+  still a suspect was dead 66% of the time, and a guest 17%. A player who had the teacup was dead 56%
+  of the time, and one in gloves never. It proves nothing, so it's left. Dealing only nights on which
+  all six are suspects should narrow it, but would be slower and change most numbered suppers.
+- May the pause before the title hint at it too? A supper at which you're dead takes longer to deal.
+  Of the slowest one in a hundred, which take a good part of a second, 97% were yours. A fixed pause
+  of a second or more before every supper would hide that.
 
 ## What must always hold
 1. The spoons melt just as I was told: a drop for each warm palm, none for gloves, and none for the
@@ -40,4 +48,4 @@
 - The first line only puts out the lamps, whatever it says, unless it's `quit`.
 - An ending without proof lists the questions that would have given one.
 - The game exits with 0 however it ends, including at the end of input. Input that can't be read
-  exits with 1, and a bad option with 2.
+  exits with 1, a bad option with 2, and output that can't be written with 101.

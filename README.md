@@ -40,9 +40,9 @@ These hold for every call that returns. None says that the program finishes, or 
 - **The verdict** is "proved" just when nobody else could be dead, and "wrong" just when you named
   someone living.
 - **The cost.** Once the lamps are lit, a line costs one just when it's read as a new question and
-  you have one left. Any other line leaves your questions and your evidence as they were. A sentence
-  is only read as a question if all its words are known, and none of them names another guest or
-  topic.
+  you have one left. Any other line leaves your questions and your evidence as they were. A question
+  goes to the first person whom it names. One to a guest has only known words, and names no other
+  guest or topic.
 - **The secret.** Two suppers with the same evidence print the same lines, in color or not, apart
   from the number in the title, until you name someone or get an answer that differs. That doesn't
   cover how long the game takes to start or reply, or what you might infer from how suppers are dealt.
@@ -55,14 +55,16 @@ checked as it's dealt, and dealt again if it fails. What's proved is that those 
 overlook no explanation of the evidence.
 
 ## What's only tested
-- That dealing finishes (in well under a second, in hundreds of trials), and that the first draw is
+- That dealing finishes (in about a second at worst, over 30,000 suppers), and that the first draw is
   fair, by counting it over 600,000 supper numbers.
-- Splitting a line into words, and what each word means. The tests try every one-key slip in some
-  twenty lines. A slip that spells another known word, such as "hand" for "had", is read as typed.
+- That a line is read as you meant it: splitting it into words, what each word means, accepting a
+  good question, and refusing one that doesn't say whom it's for or which spoon it's about. The tests
+  try every one-key slip in some twenty lines. A slip that spells another known word, such as "hand"
+  for "had", is read as it's typed.
 - That the notes show all that was said and nothing else. They're read back after every answer on
   random nights, and compared with a plain model.
-- Putting answers, hints and verdicts into words, the pictures, and the loop in src/main.stet that
-  reads and prints the lines.
+- That the answers, hints and verdicts on the screen are the proved ones, and are put into the right
+  words. The pictures, and the loop in src/main.stet that reads and prints the lines.
 - That the rules in the proofs are the ones that the host explains. test/detective.py has its own
   copy of them, and solves 60 suppers of the built game from the screen alone. It then plays each
   again at random, and checks every answer, page of notes and verdict against what really happened.
