@@ -66,6 +66,7 @@ proof fn some_question_is_worth_asking(nights: [Night], questions: Int) {
       )
     }
   } else {
+    // Every question is needed, so the first can't be one that leaves the nights as they were.
     prove every question: Question {
       if every night in nights { answer(night, question) == answer(nights[0], question) } {
         identical(answering_like(nights[0], question, nights), nights)
