@@ -1,27 +1,10 @@
 # Notes
 
 ## Open questions about the spec
-- "Exactly one person fits the evidence": when? Taken to mean the spoons together with all that the
-  guests could say. Several people fit when the lamps are lit, or there would be nothing to ask.
-- "The questions allowed are always enough": for whom? Taken in the strong sense. A player who knows
-  only what's on the screen has a way of asking that ends in proof whatever the answers are. A player
-  who wastes questions can still run out.
-- Can the dead wear the gloves? The spec only speaks of a living wearer. Here they can, and the rules
-  say so beforehand.
-- How freely may a question be worded? Rule 6 was put first. A word that the host doesn't know could
-  be a misspelled guest or spoon, so the question is refused, free of charge, even if that word is
-  good English. The words that she knows are in src/commands.stet. She goes by the person and the
-  topic, not by the grammar. So a slip that spells another known word, such as "hand" for "had", can
-  still cost a question, and "ask fenn not about red" asks about red. Taking only "ask GUEST TOPIC"
-  would close that, at the price of sentences.
-- May a regular player guess "me" without asking anything? Each of the six is equally likely to be
-  dead, but a living player is usually cleared from the start. Over 30,000 suppers, a player who was
-  still a suspect was dead 66% of the time, and a guest 17%. A player who had the teacup was dead 56%
-  of the time, and one in gloves never. It proves nothing, so it's left. Dealing only nights on which
-  all six are suspects should narrow it, but would be slower and change most numbered suppers.
-- May the pause before the title hint at it too? A supper at which you're dead takes longer to deal.
-  Of the slowest one in a hundred, which take a good part of a second, 97% were yours. A fixed pause
-  of a second or more before every supper would hide that.
+- Does a spoon "need the teacup" when the supposed dead is known to have had it just before that
+  spoon, but a cold hand on another route would have left the same drops? Taken as yes, since they
+  are known to be warm and cold isn't tried. The line is "fits, with the teacup before red." and not
+  "fits." Either would be true, and none of the ticket's cases settles it.
 
 ## What must always hold
 1. The spoons melt just as I was told: a drop for each warm palm, none for gloves, and none for the
@@ -32,6 +15,11 @@
 5. I'm told that I proved it just when nobody else could be dead, and that I'm wrong just when I am.
 6. A typing mistake, a repeated question or a look at my notes never costs me a question.
 7. Nothing on the screen gives the answer away before I name someone, apart from the evidence.
+8. A line of `why` says "fits" just when some night with that dead person and that wearer agrees with
+   all that I've seen and heard, and every reason that I'm given is true.
+9. The dead is never cleared, whoever is cleared stays cleared, and naming someone is PROVED just when
+   they alone are not cleared.
+10. `why` tells me nothing that I couldn't have worked out from the screen.
 
 ## Other rules that a player would notice
 - The red and yellow spoons go through three hands, and the others through four.
@@ -46,6 +34,35 @@
 - A line that could mean two questions, or two names, is refused. So is "who held it", or any other
   question about holding a spoon that doesn't say which.
 - The first line only puts out the lamps, whatever it says, unless it's `quit`.
-- An ending without proof lists the questions that would have given one.
+- `why` lists each person once, by the answer that cleared them. Only answers that cost a question are
+  numbered, and empty rows are left out. People come in the order you, Ashby, Crewe, Fenn, Lovell, Orme.
+- `why fenn` or `why not fenn` takes one person, as `name` does. Any other line whose first word is
+  `why` is refused, free. It has a line for the known wearer of the gloves, or else for everyone whose
+  hands you haven't heard about, and clears the person if no line fits.
+- Each line takes each spoon by itself, over every route that the notes allow. The supposed dead is
+  warm if known to have had the teacup just before it. They may be warm or cold if they aren't the
+  wearer, and neither their hands nor the teacup's holder is known. Otherwise they're cold. "Known"
+  means that the notes say so, and not that it follows by elimination.
+- The line gives the first of these that applies, with the earliest such spoons: a spoon lost too many
+  or too few drops; two spoons need the teacup, as they only come out right with the dead warm; nobody
+  could have had the teacup, as still no night fits; it fits, and one spoon needs the teacup; it fits.
+- Every ending says who had the teacup, and before which spoon. WRONG then gives the `why` of the
+  person named, and A LUCKY GUESS that of the first other person not cleared, by what you had heard.
+- An ending without proof lists, last of all, the questions that would have given one.
+- PROVED ends with "You needed no help from Madame Lecoq." if no `hint` or `why` was answered. A refused
+  line doesn't count, nor does the line that puts out the lamps.
 - The game exits with 0 however it ends, including at the end of input. Input that can't be read
   exits with 1, a bad option with 2, and output that can't be written with 101.
+
+### Decided by the owner
+- "Exactly one person fits the evidence" means the spoons together with all that the guests could say.
+  Several people fit when the lamps are lit.
+- "The questions allowed are always enough" for a player who knows only what's on the screen, whatever
+  the answers are. A player who wastes questions can still run out.
+- The dead can wear the gloves, and the rules say so beforehand.
+- A question may be a sentence, and is read by its person and topic, not by its grammar. One with a
+  word that the host doesn't know is refused, free. So, despite rule 6, a slip that spells another known
+  word, such as "hand" for "had", can cost a question, and "ask fenn not about red" asks about red.
+- "Me" may stay a good guess: a player who is still a suspect is dead about two times in three. Don't
+  deal only nights with six suspects, since the player has the teacup in nine out of ten of those.
+- A supper at which you're dead may take longer to deal. Don't add a pause to hide that.
