@@ -6,6 +6,7 @@ import ./testimony { Question }
 pub type Command =
   | ask(Question)
   | accuse(Person)
+  | why_not(Person)
   | look
   | notes
   | rules
@@ -14,7 +15,7 @@ pub type Command =
   | quit
   | blank
 
-pub type Misunderstanding = unknown | strange_word | ask_whom | ask_what | name_whom
+pub type Misunderstanding = unknown | strange_word | ask_whom | ask_what | name_whom | why_whom
 
 fn person_called(word: Str) -> Person? {
   match word {
@@ -138,11 +139,10 @@ fn parse_question(words: [Str]) -> Question {
 }
 
 // A name ends the game, so nothing but a title may stand beside it.
-fn parse_name(words: [Str]) -> Person {
+fn parse_name(words: [Str]) -> Person? {
   names = words.filter(word => not is_title(word))
   people = names.filter_map(word => person_called(word))
-  if people.size < names.size { fail Misunderstanding.name_whom }
-  only(people) else fail Misunderstanding.name_whom
+  if people.size < names.size { none } else { only(people) }
 }
 
 const separators = ascii_set(" \t.,;:!?'\"")
@@ -158,7 +158,9 @@ pub fn parse(line: Str) -> Command {
     ["hint"] => :hint
     ["help"] => :help
     ["quit"] | ["exit"] => :quit
-    ["name" | "accuse", ..] => :accuse(parse_name(words[1..]))
+    ["name" | "accuse", ..] => :accuse(parse_name(words[1..]) else fail Misunderstanding.name_whom)
+    ["why", "not", ..] => :why_not(parse_name(words[2..]) else fail Misunderstanding.why_whom)
+    ["why", ..] => :why_not(parse_name(words[1..]) else fail Misunderstanding.why_whom)
     ["ask", ..] => :ask(parse_question(words[1..]))
     // The word "ask" may be left out of a question that's just a person and a topic.
     [who, _] if person_called(who) is not none => :ask(parse_question(words))

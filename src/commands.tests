@@ -40,6 +40,23 @@ test "a name has to be unmistakable" {
   expect parse("fenn") fails :unknown
 }
 
+test "why takes one person, as name does" {
+  (why, person) = (each("why", "why not"), each(Person.all))
+  expect parse("{why} {person.name}") == :why_not(person)
+  expect parse("{why} me") == :why_not(:you)
+  expect parse("{why} the Captain?") == :why_not(:crewe)
+}
+
+test "any other line that begins with why is refused" {
+  rest =
+    each("fenn orme", "fen", "fenn red", "red", "not", "not not fenn", "fenn not", "the", "or me")
+  expect parse("why {rest}") fails :why_whom
+}
+
+test "why may still come up in a question" {
+  expect parse("ask fenn why she wore gloves") == :ask(:hands(:fenn))
+}
+
 test "the other commands are single words" {
   expect ["look", "notes", "rules", "hint", "help", "?", "quit", " "].map(line => parse(line))
     == [:look, :notes, :rules, :hint, :help, :help, :quit, :blank]
@@ -110,6 +127,8 @@ test "a slip in a free line never makes it cost a question" {
   line = each(
     "notes",
     "name fenn",
+    "why not fenn",
+    "why fenn red",
     "ask me about my gloves",
     "ask fenn red or blue",
     "ask ashby and lovell about green",

@@ -63,6 +63,7 @@ pub table correction(mistake: Misunderstanding) -> Str {
   :ask_whom     => "Begin with the one whom you're asking, and name no other guest: Ashby, Crewe, Fenn, Lovell or Orme."
   :ask_what     => "Ask about one thing: red, yellow, green, blue, violet or hands."
   :name_whom    => "Name one person, and nothing more: Ashby, Crewe, Fenn, Lovell, Orme or me."
+  :why_whom     => "Say \"why\" alone, or with one person, as in \"why fenn\" or \"why me\"."
 }
 
 pub fn hint(advice: Advice) -> Text {

@@ -12,6 +12,7 @@ import ./pictures { Ink, rack }
 import ./prose { paragraphs }
 import ./strategy { advise }
 import ./testimony { Question }
+import ./why
 
 pub type Phase = before_dark | questioning | over
 
@@ -59,6 +60,7 @@ fn Session.obey(edit self, command: Command) -> List<Text> {
   match command {
     :ask(question) => @ask(question)
     :accuse(person) => finale.tell(@game.accuse(person), @seed, @ink)
+    :why_not(person) => why.explain(person, @game.evidence)
     :look => @look()
     :notes => @notes()
     :rules => host.rules()

@@ -23,6 +23,8 @@ test "mistakes, repeats and looking are free" {
     "rules",
     "help",
     "hint",
+    "why fenn",
+    "why fenn red",
     "fenn tea",
     "ask me red",
     "ask fen did you pass the red spoon to Orme",
@@ -123,6 +125,7 @@ test "two nights with the same evidence print the same, whoever is dead" {
   // Now that time is up, even a question that would tell them apart has to get the same refusal.
   lines.append(questions.map(question => "ask {cast.about(question)}"))
   lines.extend(["hint", "notes"])
+  lines.append(Person.all.map(person => "why {person.name}"))
   for last in ["quit", "name me"] {
     is_same = transcript(night, ink, lines + [last]) == transcript(twin, ink, lines + [last])
     expect is_same == (last == "quit" or night == twin)

@@ -1,0 +1,146 @@
+// Numbered suppers, played line by line.
+import ./session { Session }
+
+const supper_3 = Session.new(3, :plain)
+const supper_10 = Session.new(10, :plain)
+const supper_12 = Session.new(12, :plain)
+const supper_113 = Session.new(113, :plain)
+const supper_115 = Session.new(115, :plain)
+
+// The first line puts out the lamps.
+fn after(take session: Session, lines: [Str]) -> Session {
+  for line in lines { _ = session.respond(line) }
+  session
+}
+
+// What's printed between the opening blank line and the prompt.
+fn reply(edit session: Session, line: Str) -> Text {
+  lines = session.respond(line)
+  expect lines[0] == ""
+  "{lines[1..].join("\n").cut_text("\n\n[").0}"
+}
+
+test "there's a line for each possible wearer, until one owns up to the gloves" {
+  var session = after(supper_12, [""])
+  expect reply(edit session, "why fenn") == """
+    Suppose Dr Fenn were dead.
+      Gloves on Ashby: yellow lost too few drops.
+      Gloves on Crewe: needs the teacup before both red and violet.
+      Gloves on Fenn: red lost too many drops.
+      Gloves on Lovell: fits, with the teacup before red.
+      Gloves on Orme: red lost too many drops.
+    The evidence doesn't clear Dr Fenn.
+    """
+
+  expect reply(edit session, "why me") == """
+    Suppose you were dead.
+      Gloves on Ashby: green lost too few drops.
+      Gloves on Crewe: yellow lost too many drops.
+      Gloves on Fenn: red lost too many drops.
+      Gloves on Lovell: yellow lost too many drops.
+      Gloves on Orme: red lost too many drops.
+    The evidence clears you.
+    """
+
+  session = after(session, ["ask ashby hands", "ask crewe hands"])
+  expect reply(edit session, "Why not Dr Fenn?") == """
+    Suppose Dr Fenn were dead.
+      Gloves on Crewe: needs the teacup before both red and violet.
+    The evidence clears Dr Fenn.
+    """
+}
+
+test "the dead may wear the gloves, or need the teacup for a different spoon with each wearer" {
+  var session = after(supper_3, [""])
+  expect reply(edit session, "why lovell") == """
+    Suppose Miss Lovell were dead.
+      Gloves on Ashby: violet lost too many drops.
+      Gloves on Crewe: violet lost too many drops.
+      Gloves on Fenn: fits, with the teacup before yellow.
+      Gloves on Lovell: fits.
+      Gloves on Orme: fits, with the teacup before blue.
+    The evidence doesn't clear Miss Lovell.
+    """
+}
+
+test "once the teacup's holder is known, nobody else can have been warmed by it" {
+  var session = after(supper_115, [""])
+  expect reply(edit session, "why me") == """
+    Suppose you were dead.
+      Gloves on Ashby: fits, with the teacup before yellow.
+      Gloves on Crewe: yellow lost too few drops.
+      Gloves on Fenn: yellow lost too few drops.
+      Gloves on Lovell: yellow lost too few drops.
+      Gloves on Orme: fits, with the teacup before yellow.
+    The evidence doesn't clear you.
+    """
+
+  expect reply(edit session, "why ashby") == """
+    Suppose Mrs Ashby were dead.
+      Gloves on Ashby: blue lost too few drops.
+      Gloves on Crewe: red lost too many drops.
+      Gloves on Fenn: violet lost too many drops.
+      Gloves on Lovell: fits.
+      Gloves on Orme: yellow lost too many drops.
+    The evidence doesn't clear Mrs Ashby.
+    """
+}
+
+test "a player in gloves is the only possible wearer" {
+  var session = after(supper_10, [""])
+  expect reply(edit session, "why me") == """
+    Suppose you were dead.
+      Gloves on you: yellow lost too few drops.
+    The evidence clears you.
+    """
+
+  expect reply(edit session, "why orme") == """
+    Suppose Mr Orme were dead.
+      Gloves on you: fits, with the teacup before red.
+    The evidence doesn't clear Mr Orme.
+    """
+
+  session = after(session, ["ask orme hands"])
+  expect reply(edit session, "why orme") == """
+    Suppose Mr Orme were dead.
+      Gloves on you: fits, with the teacup before red.
+    The evidence doesn't clear Mr Orme.
+    """
+
+  expect reply(edit session, "why the captain") == """
+    Suppose Captain Crewe were dead.
+      Gloves on you: violet lost too many drops.
+    The evidence clears Captain Crewe.
+    """
+}
+
+test "every spoon may add up, and yet leave nobody to have had the teacup" {
+  var session = after(supper_113, ["", "ask ashby hands", "ask crewe hands", "ask fenn hands"])
+  expect reply(edit session, "why lovell") == """
+    Suppose Miss Lovell were dead.
+      Gloves on Lovell: red lost too few drops.
+      Gloves on Orme: nobody could have had the teacup.
+    The evidence clears Miss Lovell.
+    """
+
+  expect reply(edit session, "why orme") == """
+    Suppose Mr Orme were dead.
+      Gloves on Lovell: nobody could have had the teacup.
+      Gloves on Orme: red lost too few drops.
+    The evidence clears Mr Orme.
+    """
+
+  // This is the last question.
+  session = after(session, ["ask lovell hands"])
+  expect reply(edit session, "why orme") == """
+    Suppose Mr Orme were dead.
+      Gloves on Lovell: nobody could have had the teacup.
+    The evidence clears Mr Orme.
+    """
+}
+
+test "a why that isn't understood is told what to say" {
+  var session = after(supper_12, [""])
+  expect reply(edit session, each("why fenn orme", "why fen", "why fenn red", "why not"))
+    == `Say "why" alone, or with one person, as in "why fenn" or "why me".`
+}
