@@ -6,6 +6,7 @@ import ./testimony { Question }
 pub type Command =
   | ask(Question)
   | accuse(Person)
+  | who_is_cleared
   | why_not(Person)
   | look
   | notes
@@ -159,6 +160,7 @@ pub fn parse(line: Str) -> Command {
     ["help"] => :help
     ["quit"] | ["exit"] => :quit
     ["name" | "accuse", ..] => :accuse(parse_name(words[1..]) else fail Misunderstanding.name_whom)
+    ["why"] => :who_is_cleared
     ["why", "not", ..] => :why_not(parse_name(words[2..]) else fail Misunderstanding.why_whom)
     ["why", ..] => :why_not(parse_name(words[1..]) else fail Misunderstanding.why_whom)
     ["ask", ..] => :ask(parse_question(words[1..]))

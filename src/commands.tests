@@ -60,6 +60,7 @@ test "why may still come up in a question" {
 test "the other commands are single words" {
   expect ["look", "notes", "rules", "hint", "help", "?", "quit", " "].map(line => parse(line))
     == [:look, :notes, :rules, :hint, :help, :help, :quit, :blank]
+  expect parse(each("why", " Why? ")) == :who_is_cleared
   expect parse("quit stalling") fails :unknown
 }
 

@@ -7,7 +7,10 @@ import ./testimony { Testimony, answer, holding, passing, questions_for }
 // many drops it lost.
 pub data Remains { first: Person, last: Person, hands: Int, drops: Int }
 
+// `heard` has the player's own memories, and then each answer that cost a question.
 pub data Evidence { spoons: [Remains; 5], heard: List<Testimony> }
+
+pub const memories = questions_for(:you).size
 
 pub fn remains_of(hands: Hands, spoon: Spoon, route: Route) -> Remains {
   // `fits` calls this too, so it would agree with any mistake here.

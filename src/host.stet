@@ -53,7 +53,8 @@ pub fn help() -> List<Text> {
     "  ask fenn red     Did she have that spoon? From whom, and to whom?",
     "  ask fenn hands   Did she have the gloves, or the teacup, and when?",
     "  name fenn        Say who is dead, which ends the game. Or: name me",
-    "  Free of charge:  look, notes, rules, hint, help, quit",
+    "  why fenn         Could she be dead? \"why\" alone lists who is cleared.",
+    "  Free of charge:  why, look, notes, rules, hint, help, quit",
   ]
 }
 

@@ -1,5 +1,5 @@
 // Why someone could or couldn't be dead. This sees only the evidence, as the player does.
-import ./evidence { Evidence }
+import ./evidence { Evidence, memories }
 import ./night { Night, Person, Route, Spoon }
 
 // Who is supposed to be dead, and who to wear the gloves. They may be the same person.
@@ -78,4 +78,14 @@ fn Theory.finding(self, evidence: Evidence) -> Finding {
 // What follows if this person is dead, for each possible wearer of the gloves.
 pub fn suppose(dead: Person, evidence: Evidence) -> List<(Person, Finding)> {
   possible_wearers(evidence).map(gloved => (gloved, Theory { dead, gloved }.finding(evidence)))
+}
+
+// How many answers it took to clear this person, or none if they could still be dead.
+pub fn answers_to_clear(person: Person, evidence: Evidence) -> Size? {
+  for answers in 0..=evidence.heard.size - memories {
+    so_far = Evidence { ..evidence, heard: copy evidence.heard[..memories + answers] }
+    if not so_far.suspects().has(person) { return answers }
+  }
+
+  none
 }

@@ -60,6 +60,7 @@ fn Session.obey(edit self, command: Command) -> List<Text> {
   match command {
     :ask(question) => @ask(question)
     :accuse(person) => finale.tell(@game.accuse(person), @seed, @ink)
+    :who_is_cleared => why.list_cleared(@game.evidence)
     :why_not(person) => why.explain(person, @game.evidence)
     :look => @look()
     :notes => @notes()

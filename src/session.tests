@@ -23,6 +23,7 @@ test "mistakes, repeats and looking are free" {
     "rules",
     "help",
     "hint",
+    "why",
     "why fenn",
     "why fenn red",
     "fenn tea",
@@ -124,7 +125,7 @@ test "two nights with the same evidence print the same, whoever is dead" {
 
   // Now that time is up, even a question that would tell them apart has to get the same refusal.
   lines.append(questions.map(question => "ask {cast.about(question)}"))
-  lines.extend(["hint", "notes"])
+  lines.extend(["hint", "notes", "why"])
   lines.append(Person.all.map(person => "why {person.name}"))
   for last in ["quit", "name me"] {
     is_same = transcript(night, ink, lines + [last]) == transcript(twin, ink, lines + [last])

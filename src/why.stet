@@ -2,7 +2,7 @@
 import ./cast { full_name, surname }
 import ./evidence { Evidence }
 import ./night { Person }
-import ./reasons { Finding, suppose }
+import ./reasons { Finding, answers_to_clear, suppose }
 
 fn finding_words(finding: Finding) -> Text {
   match finding {
@@ -23,4 +23,22 @@ pub fn explain(person: Person, evidence: Evidence) -> List<Text> {
   ["", "Suppose {name} were dead."]
     + findings.map(((gloved, finding)) => "  Gloves on {surname(gloved)}: {finding_words(finding)}")
     + ["The evidence {clears} {name}."]
+}
+
+fn row_label(answers: Size?) -> Text {
+  match answers {
+    some(0) => "Cleared from the start"
+    some(number) => "Cleared by answer {number}"
+    none => "Not cleared"
+  }
+}
+
+pub fn list_cleared(evidence: Evidence) -> List<Text> {
+  groups = Person.all.group_by(person => answers_to_clear(person, evidence))
+  var lines: List<Text> = [""]
+  for row in groups.entry_list().sorted_by(group => group.key else Int.max_value()) {
+    lines.push("  {row_label(row.key)}: {row.value.map(person => "{surname(person)}").join(", ")}")
+  }
+
+  lines
 }

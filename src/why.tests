@@ -144,3 +144,61 @@ test "a why that isn't understood is told what to say" {
   expect reply(edit session, each("why fenn orme", "why fen", "why fenn red", "why not"))
     == `Say "why" alone, or with one person, as in "why fenn" or "why me".`
 }
+
+test "why alone numbers only the answers that cost a question, and leaves out empty rows" {
+  var session = after(supper_12, [""])
+  expect reply(edit session, "why") == """
+      Cleared from the start: you
+      Not cleared: Ashby, Crewe, Fenn, Lovell, Orme
+    """
+
+  session = after(session, ["ask ashby hands", "ask ashby hands", "ask me red"])
+  session = after(session, ["ask crewe hands", "ask ashby red"])
+  expect reply(edit session, "why") == """
+      Cleared from the start: you
+      Cleared by answer 2: Crewe, Fenn, Orme
+      Cleared by answer 3: Lovell
+      Not cleared: Ashby
+    """
+}
+
+test "nobody need be cleared from the start" {
+  var session = after(supper_115, [""])
+  expect reply(edit session, "why") == """
+      Not cleared: you, Ashby, Crewe, Fenn, Lovell, Orme
+    """
+}
+
+test "the first answer is answer 1" {
+  var session = after(supper_10, ["", "ask orme hands"])
+  expect reply(edit session, "why") == """
+      Cleared from the start: you
+      Cleared by answer 1: Ashby, Crewe, Fenn
+      Not cleared: Lovell, Orme
+    """
+}
+
+test "why alone works with no questions left" {
+  var session = after(supper_113, ["", "ashby hands", "crewe hands", "fenn hands", "lovell hands"])
+  expect reply(edit session, "why") == """
+      Cleared from the start: you
+      Cleared by answer 2: Crewe
+      Cleared by answer 3: Lovell, Orme
+      Not cleared: Ashby, Fenn
+    """
+}
+
+test "help lists why" {
+  var session = after(supper_12, [""])
+  expect reply(edit session, "help") == """
+      ask fenn red     Did she have that spoon? From whom, and to whom?
+      ask fenn hands   Did she have the gloves, or the teacup, and when?
+      name fenn        Say who is dead, which ends the game. Or: name me
+      why fenn         Could she be dead? "why" alone lists who is cleared.
+      Free of charge:  why, look, notes, rules, hint, help, quit
+
+    Cold counts the hands that melted nothing: the gloves, the dead, or both.
+    What you remember yourself is already filled in, and each ? is one of the
+    people in parentheses.
+    """
+}
