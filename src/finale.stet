@@ -10,6 +10,7 @@ import ./pictures { Ink, cold_palm }
 import ./prose { paragraphs }
 import ./strategy { advise, is_proved, is_winnable }
 import ./testimony { Question, answer }
+import ./why
 
 fn holds_out_palm(person: Person, hands: Hands) -> Text {
   name = full_name(person)
@@ -43,9 +44,13 @@ fn named_wrongly(named: Person, hands: Hands) -> List<Text> {
     """)
 }
 
+fn living_suspects(ending: Ending) -> List<Person> {
+  ending.suspects.filter(person => person != ending.night.hands.dead)
+}
+
 fn judgment(ending: Ending) -> Text {
   dead = ending.night.hands.dead
-  others = ending.suspects.filter(person => person != dead).map(person => "{full_name(person)}")
+  others = living_suspects(ending).map(person => "{full_name(person)}")
   match ending.verdict {
     :proved => "PROVED. It was {full_name(dead)}, and nobody else fitted the evidence."
     :guessed => "A LUCKY GUESS. It was {full_name(dead)}, but for all you had heard, it could have been {listed(others, "or")}."
@@ -90,6 +95,13 @@ fn way_to_prove(night: Night) -> Text {
   "You could have proved it by asking {asked.join(", then ")}."
 }
 
+fn afterword(ending: Ending) -> List<Text> {
+  if ending.verdict == :proved { return [] }
+
+  supposed = if ending.verdict == :wrong { ending.named } else { living_suspects(ending)[0] }
+  why.explain(supposed, ending.evidence) + paragraphs(way_to_prove(ending.night))
+}
+
 // The seed chooses among the last words.
 pub fn tell(ending: Ending, seed: Int, ink: Ink) -> List<Text> {
   hands = ending.night.hands
@@ -103,5 +115,5 @@ pub fn tell(ending: Ending, seed: Int, ink: Ink) -> List<Text> {
     + paragraphs("{judgment(ending)} This is what happened in the dark:")
     + [""]
     + notebook.truth(ending.night)
-    + if ending.verdict == :proved { [] } else { paragraphs(way_to_prove(ending.night)) }
+    + afterword(ending)
 }

@@ -2,7 +2,9 @@ import ./game { Verdict }
 import ./samples { sample_night }
 
 fn told(named: Person, verdict: Verdict, suspects: [Person]) -> Text {
-  tell(Ending { night: sample_night(), named, verdict, suspects }, 0, :plain).join(" ")
+  night = sample_night()
+  ending = Ending { night, named, verdict, evidence: at_lamplight(night), suspects }
+  tell(ending, 0, :plain).join(" ")
 }
 
 test "the dead hold out a palm, and the spoon lies whole" {
@@ -29,6 +31,7 @@ test "every ending fits the terminal" {
   night.hands.dead = each(Person.all)
   named = each(Person.all)
   verdict: Verdict = if named == night.hands.dead { :guessed } else { :wrong }
-  lines = tell(Ending { night, named, verdict, suspects: Person.all }, each(-1, 0, 1), :plain)
+  ending = Ending { night, named, verdict, evidence: at_lamplight(night), suspects: Person.all }
+  lines = tell(ending, each(-1, 0, 1), :plain)
   expect lines.all(line => line.char_count() < 80)
 }

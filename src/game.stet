@@ -17,8 +17,14 @@ pub type Reply = answered(Testimony) | already_known(Testimony) | out_of_time
 
 pub type Verdict = proved | guessed | wrong
 
-// `suspects` are those who still fitted the evidence when the name was given.
-pub data Ending { night: Night, named: Person, verdict: Verdict, suspects: List<Person> }
+// `evidence` is what the player knew when the name was given, and `suspects` still fitted it.
+pub data Ending {
+  night: Night,
+  named: Person,
+  verdict: Verdict,
+  evidence: Evidence,
+  suspects: List<Person>,
+}
 
 pub fn Game.of(night: Night) -> Game {
   require night.is_legal()
@@ -71,7 +77,7 @@ pub fn Game.ask(edit self, question: Question) -> Reply {
 }
 
 pub fn Game.accuse(self, named: Person) -> Ending {
-  claim result.night == @night and result.named == named
+  claim result.night == @night and result.named == named and result.evidence == @evidence
   claim (result.verdict is :wrong) == (named != @night.hands.dead)
   claim (result.verdict is :proved) == is_proved(named, @evidence.spoons, @evidence.heard)
   claim every person: Person {
@@ -92,5 +98,5 @@ pub fn Game.accuse(self, named: Person) -> Ending {
     :guessed
   }
 
-  Ending { night: @night, named, verdict, suspects }
+  Ending { night: @night, named, verdict, evidence: @evidence, suspects }
 }

@@ -33,13 +33,17 @@ fn known_route(routes: [Route]) -> Text {
   "{places.join(" > ")}  ({names.join("/")})"
 }
 
+fn teacup_words(holder: Person, before: Spoon) -> Text {
+  "{surname(holder)}, just before {before.name}"
+}
+
 fn holdings(evidence: Evidence) -> List<Text> {
   var gloves = "?", teacup = "?", neither = List<Text>()
   for testimony in evidence.heard {
     :held(person, held) = testimony else continue
     match held {
       :gloves => gloves = surname(person)
-      :teacup(spoon) => teacup = "{surname(person)}, just before {spoon.name}"
+      :teacup(spoon) => teacup = teacup_words(person, spoon)
       :nothing => neither.push(surname(person))
     }
   }
@@ -86,5 +90,5 @@ pub fn truth(night: Night) -> List<Text> {
     "  (gloved)   *dead*"
   }
 
-  [heading()] + rows + [key]
+  [heading()] + rows + [key, "  Teacup: {teacup_words(hands.teacup.holder, hands.teacup.before)}"]
 }

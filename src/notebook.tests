@@ -46,6 +46,7 @@ test "the truth marks each cold hand, and the borrowed warmth" {
     "  blue      4      2     2    Crewe > (Lovell) > *Fenn* > Orme",
     "  violet    4      3     1    (Lovell) > Ashby > you > Crewe",
     "  (gloved)   *dead*   ~dead, but warm from the teacup~",
+    "  Teacup: Fenn, just before green",
   ]
 }
 

@@ -202,3 +202,61 @@ test "help lists why" {
     people in parentheses.
     """
 }
+
+// The part of an ending that follows the table of what happened.
+fn from_the_key(ending: Str) -> Str {
+  ending[(ending.find_bytes("  (gloved") else panic("no key"))..]
+}
+
+test "a wrong name is explained, even if the evidence allowed it" {
+  var session = after(supper_115, [""])
+  expect from_the_key(reply(edit session, "name fenn")) == """
+      (gloved)   *dead*   ~dead, but warm from the teacup~
+      Teacup: you, just before yellow
+
+    Suppose Dr Fenn were dead.
+      Gloves on Ashby: violet lost too many drops.
+      Gloves on Crewe: yellow lost too few drops.
+      Gloves on Fenn: yellow lost too few drops.
+      Gloves on Lovell: yellow lost too few drops.
+      Gloves on Orme: fits.
+    The evidence doesn't clear Dr Fenn.
+
+    You could have proved it by asking Mrs Ashby about the green spoon, then Mrs
+    Ashby about hands, then Miss Lovell about hands.
+    """
+}
+
+test "a wrong name is explained by all that had been heard" {
+  var session = after(supper_113, ["", "ashby hands", "crewe hands", "fenn hands", "lovell hands"])
+  expect from_the_key(reply(edit session, "name orme")) == """
+      (gloved)   *dead*
+      Teacup: Orme, just before violet
+
+    Suppose Mr Orme were dead.
+      Gloves on Lovell: nobody could have had the teacup.
+    The evidence clears Mr Orme.
+
+    You could have proved it by asking Captain Crewe about the red spoon, then
+    Mrs Ashby about the green spoon, then Mrs Ashby about hands.
+    """
+}
+
+test "a lucky guess is shown the first other person who wasn't cleared" {
+  var session = after(supper_3, ["", "ask ashby green"])
+  expect from_the_key(reply(edit session, "name lovell")) == """
+      (gloved, and dead as well)
+      Teacup: Fenn, just before green
+
+    Suppose Mrs Ashby were dead.
+      Gloves on Ashby: green lost too few drops.
+      Gloves on Crewe: violet lost too many drops.
+      Gloves on Fenn: fits, with the teacup before violet.
+      Gloves on Lovell: needs the teacup before both blue and violet.
+      Gloves on Orme: needs the teacup before both blue and violet.
+    The evidence doesn't clear Mrs Ashby.
+
+    You could have proved it by asking Mrs Ashby about the violet spoon, then Dr
+    Fenn about hands.
+    """
+}
