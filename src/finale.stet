@@ -95,15 +95,17 @@ fn way_to_prove(night: Night) -> Text {
   "You could have proved it by asking {asked.join(", then ")}."
 }
 
-fn afterword(ending: Ending) -> List<Text> {
-  if ending.verdict == :proved { return [] }
+fn afterword(ending: Ending, was_helped: Bool) -> List<Text> {
+  if ending.verdict == :proved {
+    return if was_helped { [] } else { paragraphs("You needed no help from Madame Lecoq.") }
+  }
 
   supposed = if ending.verdict == :wrong { ending.named } else { living_suspects(ending)[0] }
   why.explain(supposed, ending.evidence) + paragraphs(way_to_prove(ending.night))
 }
 
 // The seed chooses among the last words.
-pub fn tell(ending: Ending, seed: Int, ink: Ink) -> List<Text> {
+pub fn tell(ending: Ending, was_helped: Bool, seed: Int, ink: Ink) -> List<Text> {
   hands = ending.night.hands
   test_of_palm = match ending.verdict {
     :proved | :guessed => named_rightly(hands, ink)
@@ -115,5 +117,5 @@ pub fn tell(ending: Ending, seed: Int, ink: Ink) -> List<Text> {
     + paragraphs("{judgment(ending)} This is what happened in the dark:")
     + [""]
     + notebook.truth(ending.night)
-    + afterword(ending)
+    + afterword(ending, was_helped)
 }

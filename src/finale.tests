@@ -4,7 +4,7 @@ import ./samples { sample_night }
 fn told(named: Person, verdict: Verdict, suspects: [Person]) -> Text {
   night = sample_night()
   ending = Ending { night, named, verdict, evidence: at_lamplight(night), suspects }
-  tell(ending, 0, :plain).join(" ")
+  tell(ending, false, 0, :plain).join(" ")
 }
 
 test "the dead hold out a palm, and the spoon lies whole" {
@@ -32,6 +32,6 @@ test "every ending fits the terminal" {
   named = each(Person.all)
   verdict: Verdict = if named == night.hands.dead { :guessed } else { :wrong }
   ending = Ending { night, named, verdict, evidence: at_lamplight(night), suspects: Person.all }
-  lines = tell(ending, each(-1, 0, 1), :plain)
+  lines = tell(ending, false, each(-1, 0, 1), :plain)
   expect lines.all(line => line.char_count() < 80)
 }

@@ -16,7 +16,13 @@ import ./why
 
 pub type Phase = before_dark | questioning | over
 
-pub type Session { game: Game, seed: Int, ink: Ink, pub readonly phase: Phase }
+pub type Session {
+  game: Game,
+  seed: Int,
+  ink: Ink,
+  pub readonly phase: Phase,
+  was_helped: Bool = false,  // whether a hint or a why has been answered
+}
 
 pub fn Session.new(seed: Int, ink: Ink) -> Session {
   var rng = random.new(seed)
@@ -57,9 +63,10 @@ fn Session.ask(edit self, question: Question) -> List<Text> {
 
 fn Session.obey(edit self, command: Command) -> List<Text> {
   if command is :accuse(_) | :quit { @phase = :over }
+  if command is :hint | :who_is_cleared | :why_not(_) { @was_helped = true }
   match command {
     :ask(question) => @ask(question)
-    :accuse(person) => finale.tell(@game.accuse(person), @seed, @ink)
+    :accuse(person) => finale.tell(@game.accuse(person), @was_helped, @seed, @ink)
     :who_is_cleared => why.list_cleared(@game.evidence)
     :why_not(person) => why.explain(person, @game.evidence)
     :look => @look()

@@ -260,3 +260,25 @@ test "a lucky guess is shown the first other person who wasn't cleared" {
     Fenn about hands.
     """
 }
+
+fn proved_after(lines: [Str]) -> Text {
+  var session = after(supper_12, lines)
+  session = after(session, ["ask ashby why she wore gloves", "ask crewe hands", "ask ashby red"])
+  from_the_key(reply(edit session, "name ashby"))
+}
+
+test "a proof is unaided despite the first line, a refused line or a look at the notes" {
+  first = each("", "why", "why fenn", "hint")
+  expect proved_after([first, "why fen", "why not", "hint me", "help", "look", "notes", "rules"])
+    == """
+        (gloved)   *dead*
+        Teacup: Lovell, just before green
+
+      You needed no help from Madame Lecoq.
+      """
+}
+
+test "a hint or a why that's answered counts as help" {
+  expect proved_after(["", each("hint", "why", "why fenn", "why not me")])
+    == "  (gloved)   *dead*\n  Teacup: Lovell, just before green"
+}
