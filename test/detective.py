@@ -4,7 +4,7 @@
 The rules here are written from the host's speech, and share nothing with the program's solver. It
 starts from the opening notes, and after that it listens only to what the guests say. Once the
 ending has shown what happened, it plays that supper again carelessly, and checks each answer, each
-page of notes and the verdict against the truth.
+page of notes, each `why` and the verdict against the truth.
 """
 import itertools
 import os
@@ -14,6 +14,7 @@ import subprocess
 import sys
 
 PEOPLE = ["you", "Ashby", "Crewe", "Fenn", "Lovell", "Orme"]
+TITLES = ["", "Mrs ", "Captain ", "Dr ", "Miss ", "Mr "]
 SPOONS = ["red", "yellow", "green", "blue", "violet"]
 QUESTIONS = [(guest, topic) for guest in PEOPLE[1:] for topic in ["hands"] + SPOONS]
 NAME = "(?:\\w+ )?(" + "|".join(PEOPLE) + ")"
@@ -67,17 +68,23 @@ def understand(reply, topic):
     return giver and giver[1], taker and taker[1]
 
 
-def explanations(screen):
-    """Every night that the opening notes allow."""
+def read_spoons(screen):
+    """The rows of a page of notes, and the routes that each of them allows."""
     rows = re.findall(r"^  (\w+) +(\d) +(\d) +\d +([\w?> ]+?)(?:  \((.*)\))?$", screen, re.M)
     assert [row[0] for row in rows] == SPOONS, screen
-    my_tea = re.search(r"Teacup: you, just before (\w+)", screen)
-    mine = my_tea[1] if my_tea else "gloves" if "Gloves: you" in screen else "nothing"
 
     candidates = []
     for _, hands, _, route, unplaced in rows:
         places = [unplaced.split("/") if name == "?" else [name] for name in route.split(" > ")]
         candidates.append([r for r in itertools.product(*places) if len(set(r)) == int(hands)])
+    return rows, candidates
+
+
+def explanations(screen):
+    """Every night that the opening notes allow."""
+    rows, candidates = read_spoons(screen)
+    my_tea = re.search(r"Teacup: you, just before (\w+)", screen)
+    mine = my_tea[1] if my_tea else "gloves" if "Gloves: you" in screen else "nothing"
 
     nights = []
     for dead, gloved, *teacup in itertools.product(PEOPLE, PEOPLE, PEOPLE, SPOONS):
@@ -131,12 +138,13 @@ def solve(number):
     [dead] = suspects(nights)
     ending = supper.say("name " + dead)
     assert "PROVED." in ending and "perfectly whole" in ending, f"supper {number}: {ending}"
+    assert ending.endswith("\n\nYou needed no help from Madame Lecoq.\n"), ending
     assert supper.process.wait() == 0
     return opening, ending
 
 
 def find_teacup(number):
-    """An ending shows the teacup only if the dead had it, so this asks everyone."""
+    """Asks everyone, so that what the ending says of the teacup can be checked."""
     for people in PEOPLE[:4], PEOPLE[4:]:
         supper = Supper(number)
         supper.say("")
@@ -184,6 +192,65 @@ def check_notes(screen, night, asked):
     assert [" ".join(line.split()) for line in shown.splitlines()] == expected, (screen, expected)
 
 
+def reason(screen, nights, dead, gloved, unheard):
+    """The end of one line of `why`, from a page of notes and the nights that are still possible."""
+    tea = re.search(r"Teacup: (\w+), just before (\w+)", screen)
+    needy = []
+    for (spoon, _, drops, _, _), routes in zip(*read_spoons(screen)):
+        if tea and tea[2] == spoon:
+            routes = [route for route in routes if tea[1] in route]
+        warm = {len(set(route) - {gloved}) for route in routes}
+        cold = {len(set(route) - {gloved, dead}) for route in routes}
+        if tea and tea.groups() == (dead, spoon):
+            cold = set()
+        elif tea or dead == gloved or dead not in unheard:
+            warm = set()
+
+        if int(drops) > max(warm | cold):
+            return f"{spoon} lost too many drops."
+        if int(drops) < min(warm | cold):
+            return f"{spoon} lost too few drops."
+        # Otherwise the teacup could be blamed for drops that can't come out right.
+        assert int(drops) in warm | cold, screen
+        needy += [] if int(drops) in cold else [spoon]
+
+    if len(needy) > 1:
+        return f"needs the teacup before both {needy[0]} and {needy[1]}."
+    if not any(night[:2] == (dead, gloved) for night in nights):
+        return "nobody could have had the teacup."
+    return f"fits, with the teacup before {needy[0]}." if needy else "fits."
+
+
+def why(screen, nights, dead):
+    heard = " ".join(re.findall(r"^  (?:Gloves|Teacup|Neither): (.*)", screen, re.M))
+    unheard = [person for person in PEOPLE if person not in heard]
+    wearers = re.findall(r"Gloves: (\w+)", screen) or unheard
+    reasons = {gloved: reason(screen, nights, dead, gloved, unheard) for gloved in wearers}
+    assert {g for g in wearers if "fits" in reasons[g]} == {n[1] for n in nights if n[0] == dead}
+
+    name = TITLES[PEOPLE.index(dead)] + dead
+    lines = "".join(f"  Gloves on {gloved}: {words}\n" for gloved, words in reasons.items())
+    clears = "doesn't clear" if dead in suspects(nights) else "clears"
+    return f"\nSuppose {name} were dead.\n{lines}The evidence {clears} {name}.\n"
+
+
+def check_why(supper, screen, night, opening, asked):
+    stages = [narrowed(opening, night, asked[:count]) for count in range(len(asked) + 1)]
+    for person in PEOPLE:
+        shown, expected = supper.say("why " + person), why(screen, stages[-1], person)
+        assert shown.startswith(expected + "\n["), (screen, shown, expected)
+
+    left, rows = PEOPLE, []
+    for count, nights in enumerate(stages):
+        label = f"Cleared by answer {count}" if count else "Cleared from the start"
+        rows.append((label, [person for person in left if person not in suspects(nights)]))
+        left = [person for person in PEOPLE if person in suspects(nights)]
+    rows.append(("Not cleared", left))
+    expected = "".join(f"  {label}: {', '.join(people)}\n" for label, people in rows if people)
+    shown = supper.say("why")
+    assert night[0] in left and shown.startswith(f"\n{expected}\n["), (shown, expected)
+
+
 def check_mystery(night, opening):
     dead, _, _, routes = night
     assert night in opening
@@ -196,26 +263,36 @@ def check_mystery(night, opening):
 def blunder(number, night, opening):
     """Asks at random, and then names the dead or anyone at all. Returns the verdict."""
     rng, supper, dead = random.Random(number), Supper(number), night[0]
-    check_notes(supper.say(""), night, [])
+    reply = supper.say("")
+    check_notes(reply, night, [])
+    check_why(supper, reply, night, opening, [])
     asked = rng.sample(QUESTIONS, 4)
     for count, question in enumerate(asked, 1):
         reply = supper.say("ask %s %s" % question)
         assert understand(reply, question[1]) == answer(night, question), reply
         check_notes(reply, night, asked[:count])
+        check_why(supper, reply, night, opening, asked[:count])
     for command in "notes", "look":
         check_notes(supper.say(command), night, asked)
 
     named = rng.choice([dead, rng.choice(PEOPLE)])
-    ending = " ".join(supper.say("name " + named).split())
+    shown = supper.say("name " + named)
+    ending = " ".join(shown.split())
     assert supper.process.wait() == 0
-    left = suspects(narrowed(opening, night, asked))
+    nights = narrowed(opening, night, asked)
+    left = suspects(nights)
     verdict = "WRONG" if named != dead else "PROVED" if left == {dead} else "A LUCKY GUESS"
     assert re.findall(f"(WRONG|PROVED|A LUCKY GUESS)\\. It was {NAME}", ending) == [(verdict, dead)]
     assert ("already cleared" in ending) == (named not in left), ending
     if verdict == "A LUCKY GUESS":
         others = re.search(r"it could have been (.*?)\.", ending)[1]
         assert set(re.findall("|".join(PEOPLE), others)) == left - {dead}, ending
-    if verdict != "PROVED":
+    _, afterword = shown.split("\n  Teacup: %s, just before %s\n" % tuple(night[2]))
+    if verdict == "PROVED":
+        assert afterword == "", shown
+    else:
+        supposed = named if verdict == "WRONG" else min(left - {dead}, key=PEOPLE.index)
+        assert afterword.startswith(why(reply, nights, supposed) + "\nYou could have proved"), shown
         advice = re.search(r"could have proved it by asking (.*?)\.", ending)[1]
         listed = re.findall(NAME + r" about (?:the )?(\w+)", advice)
         assert len(listed) <= 3 and suspects(narrowed(opening, night, listed)) == {dead}, ending

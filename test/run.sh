@@ -23,6 +23,14 @@ grep -q "doesn't follow" long
 grep -q "doesn't know one of those words" long
 tail -n 1 long | grep -q '4 questions left'
 
+# A why may repeat its one name a million times, but can't end with a second.
+{ echo; for last in fenn orme; do
+  printf 'why not '; yes fenn | head -n 1000000 | tr '\n' ' '; echo $last
+done; } | "$PROGRAM" --supper 1 > long
+test "$(grep -c '^Suppose Dr Fenn were dead' long)" = 1
+grep -q '^Say "why" alone' long
+tail -n 1 long | grep -q '4 questions left'
+
 # A folder is input that can't be read.
 status=0
 "$PROGRAM" --supper 1 < . > unread 2> complaint || status=$?
