@@ -35,6 +35,17 @@ pub spec fn fits(night: Night, spoons: [Remains; 5], heard: [Testimony]) -> Bool
     and (every testimony in heard { answer(night, testimony.question()) == testimony })
 }
 
+// The same, except that the spoons may lose any number of drops.
+pub spec fn fits_but_for_drops(night: Night, evidence: Evidence) -> Bool {
+  night.is_legal()
+    and (every spoon: Spoon {
+      night.route(spoon).first == evidence.spoons[Int(spoon)].first
+        and night.route(spoon).last == evidence.spoons[Int(spoon)].last
+        and night.route(spoon).size() == evidence.spoons[Int(spoon)].hands
+    })
+    and (every testimony in evidence.heard { answer(night, testimony.question()) == testimony })
+}
+
 // The spoons, and the player's own memories.
 pub fn at_lamplight(night: Night) -> Evidence {
   claim if night.is_legal() { fits(night, result.spoons, result.heard) }
@@ -89,6 +100,9 @@ fn routes_between(first: Person, last: Person) -> List<Route> {
 // The ways that a spoon could have gone, by what people have said. Warmth doesn't come into it.
 pub fn Evidence.possible_routes(self, spoon: Spoon) -> List<Route> {
   claim every route: Route { result.has(route) == @allows_route(spoon, route) }
+  claim every night: Night {
+    if fits_but_for_drops(night, self) { result.has(night.route(spoon)) }
+  }
 
   remains = @remains(spoon)
   routes_between(remains.first, remains.last).filter(route => @allows_route(spoon, route))
