@@ -51,6 +51,7 @@ pub fn at_lamplight(night: Night) -> Evidence {
   claim if night.is_legal() { fits(night, result.spoons, result.heard) }
 
   // The player starts with all that they did themselves, and with nobody else's word.
+  claim result.heard.size == memories
   claim every testimony: Testimony {
     result.heard.has(testimony)
       == (testimony.question().witness() == :you

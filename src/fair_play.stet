@@ -23,11 +23,18 @@ pub fn only_a_new_question_costs(edit session: Session, line: Str) {
     == (commands.parse(line) returns :quit
       or (old session.phase == :questioning and commands.parse(line) returns :accuse(_)))
 
+  // Only a hint or a why that's answered counts as help, and it's never forgotten.
+  claim session.was_helped
+    == (old session.was_helped
+      or (old session.phase == :questioning
+        and commands.parse(line) returns :hint | :who_is_cleared | :why_not(_)))
+
   _ = session.respond(line)
 }
 
-// Whether two sessions differ in nothing but the real night and the supper's number. The night can
-// be dealt again from its number, so that has to be kept out of the replies too.
+// Whether two sessions differ in nothing but the real night, the supper's number and whether the
+// player has had help. The night can be dealt again from its number, so that has to be kept out of
+// the replies too.
 spec fn look_alike(one: Session, other: Session) -> Bool {
   one.game.evidence == other.game.evidence
     and one.game.questions_left == other.game.questions_left

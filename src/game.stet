@@ -1,8 +1,9 @@
 // One supper. The real night is private to this module until someone has been named.
 import random { Rng }
 import ./deal { deal, par }
-import ./evidence { Evidence, at_lamplight, fits }
+import ./evidence { Evidence, at_lamplight, fits, memories }
 import ./night { Night, Person }
+import ./reasons { answers_to_clear, suppose }
 import ./strategy { answer_alike, is_proved, is_winnable, winnable_has_one_answer }
 import ./testimony { Question, Testimony, answer, is_true }
 
@@ -12,6 +13,10 @@ pub const questions_allowed = par + 1
 pub type Game { night: Night, pub readonly evidence: Evidence, pub readonly questions_left: Size }
   // What the player has seen and heard never rules out what really happened.
   claim fits(@night, @evidence.spoons, @evidence.heard)
+
+  // `why` numbers all that follows the player's memories, so each of those has to have cost one.
+  claim @evidence.heard.size == memories + questions_allowed - @questions_left
+  claim @questions_left <= questions_allowed
 
 pub type Reply = answered(Testimony) | already_known(Testimony) | out_of_time
 
@@ -99,4 +104,26 @@ pub fn Game.accuse(self, named: Person) -> Ending {
   }
 
   Ending { night: @night, named, verdict, evidence: @evidence, suspects }
+}
+
+pub proof fn the_dead_is_never_cleared(game: Game) {
+  claim answers_to_clear(game.night.hands.dead, game.evidence) is none
+  claim suppose(game.night.hands.dead, game.evidence).any(line => line.1.is_fit())
+}
+
+pub proof fn proof_is_clearing_everyone_else(game: Game, named: Person) {
+  claim if every person: Person { answers_to_clear(person, game.evidence) returns _ } {
+    (game.accuse(named).verdict is :proved) == every person: Person {
+      (answers_to_clear(person, game.evidence) is none) == (person == named)
+    }
+  }
+}
+
+// The game doesn't call this. It's here for its claim.
+pub fn the_cleared_stay_cleared(edit game: Game, question: Question, person: Person) {
+  claim if answers_to_clear(person, old game.evidence) is some(answers) {
+    answers_to_clear(person, game.evidence) == answers
+  }
+
+  _ = game.ask(question)
 }

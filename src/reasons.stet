@@ -1,6 +1,7 @@
 // Why someone could or couldn't be dead. This sees only the evidence, as the player does.
-import ./evidence { Evidence, fits, fits_but_for_drops, memories }
+import ./evidence { Evidence, Remains, fits, fits_but_for_drops, memories }
 import ./night { Night, Person, Route, Spoon }
+import ./testimony { Testimony }
 
 // Who is supposed to be dead, and who to wear the gloves. They may be the same person.
 data Theory { dead: Person, gloved: Person }
@@ -170,9 +171,29 @@ pub fn suppose(dead: Person, evidence: Evidence) -> List<(Person, Finding)> {
   possible_wearers(evidence).map(gloved => (gloved, Theory { dead, gloved }.finding(evidence)))
 }
 
+spec fn is_cleared(person: Person, spoons: [Remains; 5], heard: [Testimony]) -> Bool {
+  every night: Night {
+    if fits(night, spoons, heard) { night.hands.dead != person }
+  }
+}
+
 // How many answers it took to clear this person, or none if they could still be dead.
 pub fn answers_to_clear(person: Person, evidence: Evidence) -> Size? {
+  require evidence.heard.size >= memories
+  claim (result is not none) == is_cleared(person, evidence.spoons, evidence.heard)
+
+  // They were cleared after that answer and each later one, and not before.
+  claim if result is some(needed) { memories + needed <= evidence.heard.size }
+  claim every answers in 0..=evidence.heard.size - memories {
+    is_cleared(person, evidence.spoons, evidence.heard[..memories + answers])
+      == (result is some(needed) and needed <= answers)
+  }
+
   for answers in 0..=evidence.heard.size - memories {
+    invariant every fewer in 0..answers {
+      not is_cleared(person, evidence.spoons, evidence.heard[..memories + fewer])
+    }
+
     so_far = Evidence { ..evidence, heard: copy evidence.heard[..memories + answers] }
     if not so_far.suspects().has(person) { return answers }
   }
