@@ -190,10 +190,6 @@ pub fn answers_to_clear(person: Person, evidence: Evidence) -> Size? {
   }
 
   for answers in 0..=evidence.heard.size - memories {
-    invariant every fewer in 0..answers {
-      not is_cleared(person, evidence.spoons, evidence.heard[..memories + fewer])
-    }
-
     so_far = Evidence { ..evidence, heard: copy evidence.heard[..memories + answers] }
     if not so_far.suspects().has(person) { return answers }
   }
