@@ -1,17 +1,13 @@
 // Numbered suppers, played line by line.
 import ./session { Session }
 
-const supper_3 = Session.new(3, :plain)
-const supper_10 = Session.new(10, :plain)
-const supper_12 = Session.new(12, :plain)
-const supper_113 = Session.new(113, :plain)
-const supper_115 = Session.new(115, :plain)
-
-// The first line puts out the lamps.
 fn after(take session: Session, lines: [Str]) -> Session {
   for line in lines { _ = session.respond(line) }
   session
 }
+
+// The first line puts out the lamps.
+fn supper(number: Int, lines: [Str]) -> Session { after(Session.new(number, :plain), lines) }
 
 // What's printed between the opening blank line and the prompt.
 fn reply(edit session: Session, line: Str) -> Text {
@@ -21,7 +17,7 @@ fn reply(edit session: Session, line: Str) -> Text {
 }
 
 test "there's a line for each possible wearer, until one owns up to the gloves" {
-  var session = after(supper_12, [""])
+  var session = supper(12, [""])
   expect reply(edit session, "why fenn") == """
     Suppose Dr Fenn were dead.
       Gloves on Ashby: yellow lost too few drops.
@@ -51,7 +47,7 @@ test "there's a line for each possible wearer, until one owns up to the gloves" 
 }
 
 test "the dead may wear the gloves, or need the teacup for a different spoon with each wearer" {
-  var session = after(supper_3, [""])
+  var session = supper(3, [""])
   expect reply(edit session, "why lovell") == """
     Suppose Miss Lovell were dead.
       Gloves on Ashby: violet lost too many drops.
@@ -64,7 +60,7 @@ test "the dead may wear the gloves, or need the teacup for a different spoon wit
 }
 
 test "once the teacup's holder is known, nobody else can have been warmed by it" {
-  var session = after(supper_115, [""])
+  var session = supper(115, [""])
   expect reply(edit session, "why me") == """
     Suppose you were dead.
       Gloves on Ashby: fits, with the teacup before yellow.
@@ -87,7 +83,7 @@ test "once the teacup's holder is known, nobody else can have been warmed by it"
 }
 
 test "a player in gloves is the only possible wearer" {
-  var session = after(supper_10, [""])
+  var session = supper(10, [""])
   expect reply(edit session, "why me") == """
     Suppose you were dead.
       Gloves on you: yellow lost too few drops.
@@ -115,7 +111,7 @@ test "a player in gloves is the only possible wearer" {
 }
 
 test "every spoon may add up, and yet leave nobody to have had the teacup" {
-  var session = after(supper_113, ["", "ask ashby hands", "ask crewe hands", "ask fenn hands"])
+  var session = supper(113, ["", "ask ashby hands", "ask crewe hands", "ask fenn hands"])
   expect reply(edit session, "why lovell") == """
     Suppose Miss Lovell were dead.
       Gloves on Lovell: red lost too few drops.
@@ -140,13 +136,13 @@ test "every spoon may add up, and yet leave nobody to have had the teacup" {
 }
 
 test "a why that isn't understood is told what to say" {
-  var session = after(supper_12, [""])
+  var session = supper(12, [""])
   expect reply(edit session, each("why fenn orme", "why fen", "why fenn red", "why not"))
     == `Say "why" alone, or with one person, as in "why fenn" or "why me".`
 }
 
 test "why alone numbers only the answers that cost a question, and leaves out empty rows" {
-  var session = after(supper_12, [""])
+  var session = supper(12, [""])
   expect reply(edit session, "why") == """
       Cleared from the start: you
       Not cleared: Ashby, Crewe, Fenn, Lovell, Orme
@@ -163,14 +159,14 @@ test "why alone numbers only the answers that cost a question, and leaves out em
 }
 
 test "nobody need be cleared from the start" {
-  var session = after(supper_115, [""])
+  var session = supper(115, [""])
   expect reply(edit session, "why") == """
       Not cleared: you, Ashby, Crewe, Fenn, Lovell, Orme
     """
 }
 
 test "the first answer is answer 1" {
-  var session = after(supper_10, ["", "ask orme hands"])
+  var session = supper(10, ["", "ask orme hands"])
   expect reply(edit session, "why") == """
       Cleared from the start: you
       Cleared by answer 1: Ashby, Crewe, Fenn
@@ -179,7 +175,7 @@ test "the first answer is answer 1" {
 }
 
 test "why alone works with no questions left" {
-  var session = after(supper_113, ["", "ashby hands", "crewe hands", "fenn hands", "lovell hands"])
+  var session = supper(113, ["", "ashby hands", "crewe hands", "fenn hands", "lovell hands"])
   expect reply(edit session, "why") == """
       Cleared from the start: you
       Cleared by answer 2: Crewe
@@ -189,7 +185,7 @@ test "why alone works with no questions left" {
 }
 
 test "help lists why" {
-  var session = after(supper_12, [""])
+  var session = supper(12, [""])
   expect reply(edit session, "help") == """
       ask fenn red     Did she have that spoon? From whom, and to whom?
       ask fenn hands   Did she have the gloves, or the teacup, and when?
@@ -209,7 +205,7 @@ fn from_the_key(ending: Str) -> Str {
 }
 
 test "a wrong name is explained, even if the evidence allowed it" {
-  var session = after(supper_115, [""])
+  var session = supper(115, [""])
   expect from_the_key(reply(edit session, "name fenn")) == """
       (gloved)   *dead*   ~dead, but warm from the teacup~
       Teacup: you, just before yellow
@@ -228,7 +224,7 @@ test "a wrong name is explained, even if the evidence allowed it" {
 }
 
 test "a wrong name is explained by all that had been heard" {
-  var session = after(supper_113, ["", "ashby hands", "crewe hands", "fenn hands", "lovell hands"])
+  var session = supper(113, ["", "ashby hands", "crewe hands", "fenn hands", "lovell hands"])
   expect from_the_key(reply(edit session, "name orme")) == """
       (gloved)   *dead*
       Teacup: Orme, just before violet
@@ -243,7 +239,7 @@ test "a wrong name is explained by all that had been heard" {
 }
 
 test "a lucky guess is shown the first other person who wasn't cleared" {
-  var session = after(supper_3, ["", "ask ashby green"])
+  var session = supper(3, ["", "ask ashby green"])
   expect from_the_key(reply(edit session, "name lovell")) == """
       (gloved, and dead as well)
       Teacup: Fenn, just before green
@@ -262,7 +258,7 @@ test "a lucky guess is shown the first other person who wasn't cleared" {
 }
 
 fn proved_after(lines: [Str]) -> Text {
-  var session = after(supper_12, lines)
+  var session = supper(12, lines)
   session = after(session, ["ask ashby why she wore gloves", "ask crewe hands", "ask ashby red"])
   from_the_key(reply(edit session, "name ashby"))
 }
