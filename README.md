@@ -17,11 +17,17 @@ It needs a UTF-8 terminal of 80 columns. Press Enter to begin, and then type:
 | `ask fenn red` | Asks whether Dr Fenn had the red spoon, who gave it to her, and who took it |
 | `ask fenn hands` | Asks whether she wore the gloves or cradled the teacup, and before which spoon |
 | `name fenn`, `name me` | Ends the game: proved, a lucky guess, or wrong |
+| `why fenn`, `why me` | Supposes that person dead, and says for each possible wearer of the gloves whether that fits, or why not. Free |
+| `why` | Lists who was cleared from the start, who by each answer, and who isn't yet. Free |
 | `look`, `notes`, `rules`, `hint`, `help`, `quit` | These cost nothing |
 
 A question may be a sentence that begins with whom you're asking, such as `ask Dr Fenn who gave her the
 red spoon`. If it names a second guest or topic, or has a word that the host doesn't know, it's refused
 and costs nothing.
+
+The ending shows what happened, and who had the teacup. A wrong name gets that person's `why`, and a
+lucky guess gets that of someone you hadn't cleared. Prove it without a `hint` or a `why`, and you're
+told that you needed no help.
 
 ## What's proved
 These hold for every call that returns. None says that the program finishes, or never panics.
@@ -39,13 +45,23 @@ These hold for every call that returns. None says that the program finishes, or 
   four. The dead is whoever the first random draw chose, however many nights are then thrown away.
 - **The verdict** is "proved" just when nobody else could be dead, and "wrong" just when you named
   someone living.
+- **The reasons.** A line of `why fenn` fits just when some night with that dead person and that
+  wearer agrees with all that you've seen and heard, and no line fits just when she can't be dead. A
+  spoon that's said to have lost too many or too few drops did, however it went. One that's said to
+  need the teacup can't come out right without it. Of "nobody could have had the teacup", all that's
+  proved is that no night fits.
+- **Who is cleared.** `why` gives each person the first answer after which they couldn't be dead, and
+  counts only those that cost a question. The dead is never cleared, whoever is cleared stays cleared,
+  and a name is "proved" just when that person alone isn't cleared.
+- **Help.** A line counts as help just when it's read as a `hint` or a `why` after the lamps are lit.
 - **The cost.** Once the lamps are lit, a line costs one just when it's read as a new question and
   you have one left. Any other line leaves your questions and your evidence as they were. A question
   goes to the first person whom it names. One to a guest has only known words, and names no other
   guest or topic.
 - **The secret.** Two suppers with the same evidence print the same lines, in color or not, apart
-  from the number in the title, until you name someone or get an answer that differs. That doesn't
-  cover how long the game takes to start or reply, or what you might infer from how suppers are dealt.
+  from the number in the title, until you name someone or get an answer that differs. That covers
+  `why`, but not how long the game takes to start or reply, or what you might infer from how suppers
+  are dealt.
 - **Hints.** A question that's hinted at keeps a proof within reach, whatever its answer. The host
   says that it's too late only when no way of asking is sure to work. The questions in "You could
   have proved it by asking" are at most three, and their answers do prove it.
@@ -63,11 +79,15 @@ overlook no explanation of the evidence.
   for "had", is read as it's typed.
 - That the notes show all that was said and nothing else. They're read back after every answer on
   random nights, and compared with a plain model.
-- That the answers, hints and verdicts on the screen are the proved ones, and are put into the right
-  words. The pictures, and the loop in src/main.stet that reads and prints the lines.
+- That `why` lists just the wearers that the notes allow, gives the first reason that applies with the
+  earliest spoons, and says that nobody could have had the teacup only when each spoon adds up by itself.
+- That the answers, hints, reasons and verdicts on the screen are the proved ones, and are put into the
+  right words and order. Whose `why` an ending gives, and when it says that you needed no help. The
+  pictures, and the loop in src/main.stet that reads and prints the lines.
 - That the rules in the proofs are the ones that the host explains. test/detective.py has its own
   copy of them, and solves 60 suppers of the built game from the screen alone. It then plays each
   again at random, and checks every answer, page of notes and verdict against what really happened.
+  After each answer, it works out every `why` from the screen, and compares it word for word.
 
 The real night is private to src/game.stet until you name someone. The proofs about whole lines of
 play are in src/fair_play.stet.
