@@ -1,10 +1,11 @@
 # Notes
 
 ## Open questions about the spec
-- Does a spoon "need the teacup" when the supposed dead is known to have had it just before that
-  spoon, but a cold hand on another route would have left the same drops? Taken as yes, since they
-  are known to be warm and cold isn't tried. The line is "fits, with the teacup before red." and not
-  "fits." Either would be true, and none of the ticket's cases settles it.
+- Should a player be able to choose one or two questions? The ticket for `--questions` asks for 1 to
+  9, but every supper takes three to be sure of a proof, so fewer would break rule 4 and the spec's
+  "the questions allowed are always enough". Easier suppers can't be dealt for them, by rule 12. So 1
+  and 2 are refused as bad options. To allow them, the owner would have to make an exception to rule
+  4, and say what the host promises in place of "three good ones are always enough".
 
 ## What must always hold
 1. The spoons melt just as I was told: a drop for each warm palm, none for gloves, and none for the
@@ -20,8 +21,15 @@
 9. The dead is never cleared, whoever is cleared stays cleared, and naming someone is PROVED just when
    they alone are not cleared.
 10. `why` tells me nothing that I couldn't have worked out from the screen.
+11. I get exactly as many questions as the host says I may ask.
+12. A supper's number gives the same night, the same answers and the same last words, however many
+    questions I choose.
 
 ## Other rules that a player would notice
+- `--questions` takes a whole number from 3 to 9, and is 4 if it's left out. Any other value is a bad
+  option, which is named on standard error, with nothing on standard output.
+- The host gives the allowance in words, in the opening and in `rules`. The prompt counts down from it,
+  `hint` goes by the questions that are left, and a guest's gesture alternates with that number.
 - The red and yellow spoons go through three hands, and the others through four.
 - Everyone handles at least two spoons, at least five people are suspects at first, and no single
   answer settles it. No proof depends on knowing this.
@@ -41,8 +49,7 @@
   hands you haven't heard about, and clears the person if no line fits.
 - Each line takes each spoon by itself, over every route that the notes allow. The supposed dead is
   warm if known to have had the teacup just before it. They may be warm or cold if they aren't the
-  wearer, and neither their hands nor the teacup's holder is known. Otherwise they're cold. "Known"
-  means that the notes say so, and not that it follows by elimination.
+  wearer, and neither their hands nor the teacup's holder is known. Otherwise they're cold.
 - The line gives the first of these that applies, with the earliest such spoons: a spoon lost too many
   or too few drops; two spoons need the teacup, as they only come out right with the dead warm; nobody
   could have had the teacup, as still no night fits; it fits, and one spoon needs the teacup; it fits.
@@ -66,3 +73,6 @@
 - "Me" may stay a good guess: a player who is still a suspect is dead about two times in three. Don't
   deal only nights with six suspects, since the player has the teacup in nine out of ten of those.
 - A supper at which you're dead may take longer to deal. Don't add a pause to hide that.
+- If the supposed dead is known to have had the teacup before red, a line of `why` that fits is "fits,
+  with the teacup before red.", even where a cold hand on another route would have left the same drops.
+- In `why`, "known" means that the notes say so, and not that it follows by elimination.
