@@ -7,16 +7,25 @@ import ./reasons { answers_to_clear, suppose }
 import ./strategy { answer_alike, is_proved, is_winnable, winnable_has_one_answer }
 import ./testimony { Question, Testimony, answer, is_true }
 
-// The player has one to spare.
-pub const questions_allowed = par + 1
+// How many questions the player may ask. With fewer than par, a proof would take luck.
+pub type Allowance = Int
+  where par <= it <= 9, "must be from 3 to 9, as a proof can take three questions"
 
-pub type Game { night: Night, pub readonly evidence: Evidence, pub readonly questions_left: Size }
+// The player has one to spare.
+pub const usual_allowance: Allowance = par + 1
+
+pub type Game {
+  night: Night,
+  pub readonly evidence: Evidence,
+  pub readonly questions_allowed: Allowance,
+  pub readonly questions_left: Size,
+}
   // What the player has seen and heard never rules out what really happened.
   claim fits(@night, @evidence.spoons, @evidence.heard)
 
   // `why` numbers all that follows the player's memories, so each of those has to have cost one.
-  claim @evidence.heard.size == memories + questions_allowed - @questions_left
-  claim @questions_left <= questions_allowed
+  claim @evidence.heard.size == memories + @questions_allowed - @questions_left
+  claim @questions_left <= @questions_allowed
 
 pub type Reply = answered(Testimony) | already_known(Testimony) | out_of_time
 
@@ -31,14 +40,19 @@ pub data Ending {
   suspects: List<Person>,
 }
 
-pub fn Game.of(night: Night) -> Game {
+pub fn Game.of(night: Night, questions_allowed: Allowance) -> Game {
   require night.is_legal()
 
-  Game { night, evidence: at_lamplight(night), questions_left: questions_allowed }
+  Game {
+    night,
+    evidence: at_lamplight(night),
+    questions_allowed,
+    questions_left: questions_allowed,
+  }
 }
 
-pub fn Game.new(edit rng: Rng) -> Game {
-  claim result.questions_left == 4
+pub fn Game.new(edit rng: Rng, questions_allowed: Allowance) -> Game {
+  claim result.questions_allowed == questions_allowed and result.questions_left == questions_allowed
   claim result.evidence == at_lamplight(result.night)
   claim is_winnable(result.evidence.spoons, result.evidence.heard, 3)
 
@@ -51,7 +65,7 @@ pub fn Game.new(edit rng: Rng) -> Game {
     winnable_has_one_answer(other, result.night, result.evidence.spoons, result.evidence.heard, 3)
   }
 
-  Game.of(deal(edit rng))
+  Game.of(deal(edit rng), questions_allowed)
 }
 
 pub fn Game.ask(edit self, question: Question) -> Reply {

@@ -1,7 +1,7 @@
 import ./samples { sample_night }
 import ./strategy { advise }
 
-fn sample_game() -> Game { Game.of(sample_night()) }
+fn sample_game() -> Game { Game.of(sample_night(), usual_allowance) }
 
 test "a fifth question is refused, but a repeated one is still answered" {
   var game = sample_game()
@@ -27,7 +27,7 @@ test "the right name without the evidence is only a guess" {
 
 test "taking advice ends in proof, even after wasting a question" {
   var rng = random.new(each(0..8))
-  var game = Game.new(edit rng)
+  var game = Game.new(edit rng, usual_allowance)
   expect game.ask(:spoon(game.evidence.remains(:red).first, :red)) is not :out_of_time
   while advise(game.evidence, game.questions_left) is :ask(question) {
     expect game.ask(question) is :answered(_)

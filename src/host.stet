@@ -1,6 +1,7 @@
 // What Madame Lecoq says before anyone is named. She never sees the real night.
 import ./cast
 import ./commands { Misunderstanding }
+import ./game { Allowance }
 import ./prose { hanging, paragraphs }
 import ./strategy { Advice }
 
@@ -23,12 +24,22 @@ const rules_of_warmth: List<Text> = [
   "A warm palm melts exactly one drop. The living are warm. The dead are cold, and melt nothing.",
   "Exactly one of you wears GLOVES throughout, and melts nothing. That person may be living or dead.",
   "Exactly one of you, never the one in gloves, cradles the TEACUP, once, just before taking a spoon. A dead hand is then warm for that one pass. To a living hand it makes no difference.",
-  "Everyone tells the truth. You may ask four questions, and three good ones are always enough to prove who is dead.",
 ]
 
-pub fn rules() -> List<Text> {
+table in_words(questions: Allowance) -> Str {
+  3 => "three"
+  4 => "four"
+  5 => "five"
+  6 => "six"
+  7 => "seven"
+  8 => "eight"
+  9 => "nine"
+}
+
+pub fn rules(questions_allowed: Allowance) -> List<Text> {
+  rule_of_asking = "Everyone tells the truth. You may ask {in_words(questions_allowed)} questions, and three good ones are always enough to prove who is dead."
   var lines: List<Text> = [""]
-  for at, rule in rules_of_warmth { lines.append(hanging("  {at + 1}. ", rule)) }
+  for at, rule in rules_of_warmth + [rule_of_asking] { lines.append(hanging("  {at + 1}. ", rule)) }
   lines
 }
 

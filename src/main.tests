@@ -66,3 +66,49 @@ test "a bad option is refused" with scenarios {
       == 2
   })
 }
+
+test "the host names the allowance, and the prompt starts from it" with scenarios {
+  on_machine(() => {
+    for (arguments, words, number) in [
+      ("--supper 1", "four", 4),
+      ("--supper 1 --questions 6", "six", 6),
+      ("--questions 3 --color off --supper 1", "three", 3),
+      ("--color always --questions 9", "nine", 9),
+    ] {
+      run = run_command(arguments, input: "\nrules\n")
+      expect run.exit_code == 0 and run.stdout.count("You may ask {words} questions,") == 2
+      expect run.stdout.ends_with("[{number} questions left. Ask, or name the dead.]\n")
+    }
+  })
+}
+
+test "asking for four questions changes nothing" with scenarios {
+  on_machine(() => {
+    input = "\nrules\nask orme hands\nhint\nname orme\n"
+    expect run_command("--supper 10 --questions 4", input: input)
+      == run_command("--supper 10", input: input)
+  })
+}
+
+test "a bad number of questions is refused by name, before anything is printed" with scenarios {
+  on_machine(() => {
+    value = each("10", "many", "0", "-4", "4.5", "99999999999999999999", "")
+    run = run_command("--supper 12 --questions {value}", input: "\nname me\n")
+    expect run.exit_code == 2 and run.stdout == "" and run.stderr.contains("--questions")
+  })
+}
+
+test "one or two questions are refused, since a proof would take luck" with scenarios {
+  on_machine(() => {
+    run = run_command("--supper 12 --questions {each(1, 2)}", input: "\nname me\n")
+    expect run.exit_code == 2 and run.stdout == ""
+    expect run.stderr.contains("--questions: must be from 3 to 9, as a proof can take three")
+  })
+}
+
+test "--help lists --questions" with scenarios {
+  on_machine(() => {
+    run = run_command("--help")
+    expect run.exit_code == 0 and run.stdout.contains("--questions N")
+  })
+}

@@ -5,7 +5,7 @@ import random
 import ./cast
 import ./commands { Command }
 import ./finale
-import ./game { Game }
+import ./game { Allowance, Game }
 import ./host
 import ./notebook
 import ./pictures { Ink, rack }
@@ -24,9 +24,9 @@ pub type Session {
   was_helped: Bool = false,  // whether a hint or a why has been answered
 }
 
-pub fn Session.new(seed: Int, ink: Ink) -> Session {
+pub fn Session.new(seed: Int, ink: Ink, questions_allowed: Allowance) -> Session {
   var rng = random.new(seed)
-  Session { game: Game.new(edit rng), seed, ink, phase: :before_dark }
+  Session { game: Game.new(edit rng, questions_allowed), seed, ink, phase: :before_dark }
 }
 
 const invitation = "[Press Enter to put out the lamps.]"
@@ -35,7 +35,7 @@ pub fn Session.opening(self) -> List<Text> {
   ["THE COLDEST HAND   (supper {@seed})", ""]
     + rack([0; 5], @ink)
     + host.welcome()
-    + host.rules()
+    + host.rules(@game.questions_allowed)
     + paragraphs(invitation)
 }
 
@@ -71,7 +71,7 @@ fn Session.obey(edit self, command: Command) -> List<Text> {
     :why_not(person) => why.explain(person, @game.evidence)
     :look => @look()
     :notes => @notes()
-    :rules => host.rules()
+    :rules => host.rules(@game.questions_allowed)
     :hint => paragraphs(host.hint(advise(@game.evidence, @game.questions_left)))
     :help => host.help() + host.how_to_read()
     :quit => paragraphs(host.parting)

@@ -1,7 +1,8 @@
+import ./game { usual_allowance }
 import ./night { Night, Person }
 import ./testimony { answer, questions_for }
 
-const first_supper = Session.new(1, :plain)
+const first_supper = Session.new(1, :plain, usual_allowance)
 
 fn begun() -> Session {
   var session = first_supper
@@ -87,7 +88,7 @@ test "the host admits it when the questions have been wasted" {
 
 test "an ending without proof lists questions that do prove it" {
   set_time_limit(120s)
-  var start = Session.new(each(0..8), :plain)
+  var start = Session.new(each(0..8), :plain, usual_allowance)
   _ = start.respond("")
 
   // The list starts afresh, whatever has been asked.
@@ -104,7 +105,7 @@ test "an ending without proof lists questions that do prove it" {
 
 // All that's printed, from the title on.
 fn transcript(night: Night, ink: Ink, lines: [Text]) -> List<Text> {
-  var session = Session { game: Game.of(night), seed: 1, ink, phase: :before_dark }
+  var session = Session { game: Game.of(night, usual_allowance), seed: 1, ink, phase: :before_dark }
   var printed = session.opening()
   for line in lines { printed.append(session.respond(line)) }
   printed

@@ -1,4 +1,5 @@
 // Numbered suppers, played line by line.
+import ./game { usual_allowance }
 import ./session { Session }
 
 fn after(take session: Session, lines: [Str]) -> Session {
@@ -7,7 +8,9 @@ fn after(take session: Session, lines: [Str]) -> Session {
 }
 
 // The first line puts out the lamps.
-fn supper(number: Int, lines: [Str]) -> Session { after(Session.new(number, :plain), lines) }
+fn supper(number: Int, lines: [Str]) -> Session {
+  after(Session.new(number, :plain, usual_allowance), lines)
+}
 
 // What's printed between the opening blank line and the prompt.
 fn reply(edit session: Session, line: Str) -> Text {
