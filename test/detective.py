@@ -4,7 +4,8 @@
 The rules here are written from the host's speech, and share nothing with the program's solver. It
 starts from the opening notes, and after that it listens only to what the guests say. Once the
 ending has shown what happened, it plays that supper again carelessly, and checks each answer, each
-page of notes, each `why` and the verdict against the truth.
+page of notes, each `why` and the verdict against the truth. It does that with the usual four
+questions, and for every fifth supper with another allowance too.
 """
 import itertools
 import os
@@ -16,16 +17,17 @@ import sys
 PEOPLE = ["you", "Ashby", "Crewe", "Fenn", "Lovell", "Orme"]
 TITLES = ["", "Mrs ", "Captain ", "Dr ", "Miss ", "Mr "]
 SPOONS = ["red", "yellow", "green", "blue", "violet"]
+NUMBERS = "none one two three four five six seven eight nine".split()
 QUESTIONS = [(guest, topic) for guest in PEOPLE[1:] for topic in ["hands"] + SPOONS]
 NAME = "(?:\\w+ )?(" + "|".join(PEOPLE) + ")"
 
 
 class Supper:
-    def __init__(self, number):
+    def __init__(self, number, options=()):
         self.process = subprocess.Popen(
-            [os.environ["PROGRAM"], "--supper", str(number)],
+            [os.environ["PROGRAM"], "--supper", str(number), *options],
             stdin=subprocess.PIPE, stdout=subprocess.PIPE, encoding="utf-8")
-        self.read()
+        self.allowed = NUMBERS.index(re.search(r"You may ask (\w+) questions", self.read())[1])
 
     def read(self):
         """Reads up to the next prompt, or the end."""
@@ -258,20 +260,27 @@ def check_mystery(night, opening):
     assert all(sum(person in route for route in routes) >= 2 for person in PEOPLE)
     assert all(len(suspects(narrowed(opening, night, [q]))) > 1 for q in QUESTIONS)
     assert suspects(narrowed(opening, night, QUESTIONS)) == {dead}
+    # This is why an allowance of one or two is refused.
+    assert not sure_question(opening, 2)
 
 
-def blunder(number, night, opening):
+def blunder(number, night, opening, allowance=None):
     """Asks at random, and then names the dead or anyone at all. Returns the verdict."""
-    rng, supper, dead = random.Random(number), Supper(number), night[0]
+    options = ["--questions", str(allowance)] if allowance else []
+    rng, supper, dead = random.Random(number), Supper(number, options), night[0]
+    assert supper.allowed == (allowance or 4)
     reply = supper.say("")
     check_notes(reply, night, [])
     check_why(supper, reply, night, opening, [])
-    asked = rng.sample(QUESTIONS, 4)
+    asked = rng.sample(QUESTIONS, supper.allowed)
     for count, question in enumerate(asked, 1):
+        assert f"\n[{supper.allowed - count + 1} question" in reply, reply
         reply = supper.say("ask %s %s" % question)
         assert understand(reply, question[1]) == answer(night, question), reply
         check_notes(reply, night, asked[:count])
         check_why(supper, reply, night, opening, asked[:count])
+    one_more = next(question for question in QUESTIONS if question not in asked)
+    assert "No more questions" in supper.say("ask %s %s" % one_more)
     for command in "notes", "look":
         check_notes(supper.say(command), night, asked)
 
@@ -307,6 +316,8 @@ for number in range(int(sys.argv[1]) if len(sys.argv) > 1 else 60):
         check_mystery(night, opening)
         deaths.add(night[0])
         verdicts.add(blunder(number, night, opening))
+        if number % 5 == 0:
+            blunder(number, night, opening, allowance=[3, 5, 6, 7, 8, 9][number % 6])
     except Exception:
         print(f"in supper {number}:", file=sys.stderr)
         raise
