@@ -18,6 +18,9 @@ pub fn only_a_new_question_costs(edit session: Session, line: Str) {
     session.game == old session.game
   }
 
+  // The allowance never changes, so `rules` always gives the number that the opening did.
+  claim session.game.questions_allowed == old session.game.questions_allowed
+
   // Only a name or "quit" ends the game.
   claim (session.phase == :over)
     == (commands.parse(line) returns :quit
@@ -30,6 +33,17 @@ pub fn only_a_new_question_costs(edit session: Session, line: Str) {
         and commands.parse(line) returns :hint | :who_is_cleared | :why_not(_)))
 
   _ = session.respond(line)
+}
+
+// The night is private to the game, so this looks at the one that an ending would show.
+pub proof fn any_allowance_has_the_same_night(
+  seed: Int,
+  ink: Ink,
+  one: Allowance,
+  other: Allowance,
+) {
+  claim Session.new(seed, ink, one).game.accuse(:you).night
+    == Session.new(seed, ink, other).game.accuse(:you).night
 }
 
 // Whether two sessions differ in nothing but the real night, the supper's number and whether the

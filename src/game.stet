@@ -4,7 +4,9 @@ import ./deal { deal, par }
 import ./evidence { Evidence, at_lamplight, fits, memories }
 import ./night { Night, Person }
 import ./reasons { answers_to_clear, suppose }
-import ./strategy { answer_alike, is_proved, is_winnable, winnable_has_one_answer }
+import ./strategy {
+  answer_alike, is_proved, is_winnable, more_questions_still_win, winnable_has_one_answer,
+}
 import ./testimony { Question, Testimony, answer, is_true }
 
 // How many questions the player may ask. With fewer than par, a proof would take luck.
@@ -56,6 +58,11 @@ pub fn Game.new(edit rng: Rng, questions_allowed: Allowance) -> Game {
   claim result.evidence == at_lamplight(result.night)
   claim is_winnable(result.evidence.spoons, result.evidence.heard, 3)
 
+  // Whatever allowance is chosen, it's enough for a proof without luck.
+  claim is_winnable(result.evidence.spoons, result.evidence.heard, result.questions_left) by {
+    more_questions_still_win(result.evidence.spoons, result.evidence.heard, 3, questions_allowed)
+  }
+
   // Nobody but the dead fits both the spoons and all that the guests could say.
   claim every other: Night {
     if fits(other, result.evidence.spoons, []) and answer_alike(other, result.night) {
@@ -70,6 +77,7 @@ pub fn Game.new(edit rng: Rng, questions_allowed: Allowance) -> Game {
 
 pub fn Game.ask(edit self, question: Question) -> Reply {
   claim @night == old @night and @evidence.spoons == old @evidence.spoons
+  claim @questions_allowed == old @questions_allowed
   claim if result is :answered(said) | :already_known(said) {
     said.question() == question and is_true(said, @night)
   }

@@ -25,6 +25,9 @@ pub type Session {
 }
 
 pub fn Session.new(seed: Int, ink: Ink, questions_allowed: Allowance) -> Session {
+  claim result.game.questions_allowed == questions_allowed
+  claim result.game.questions_left == questions_allowed
+
   var rng = random.new(seed)
   Session { game: Game.new(edit rng, questions_allowed), seed, ink, phase: :before_dark }
 }

@@ -25,6 +25,29 @@ pub proof fn winnable_has_one_answer(
   }
 }
 
+pub proof fn more_questions_still_win(
+  spoons: [Remains; 5],
+  heard: [Testimony],
+  fewer: Int,
+  more: Int,
+) {
+  require is_winnable(spoons, heard, fewer) and fewer <= more
+  claim is_winnable(spoons, heard, more)
+  decreases max(fewer, 0)
+
+  if fewer > 0 {
+    prove every question: Question {
+      every night: Night {
+        if is_winnable(spoons, heard + [answer(night, question)], fewer - 1) {
+          is_winnable(spoons, heard + [answer(night, question)], more - 1)
+        }
+      }
+    } by {
+      more_questions_still_win(spoons, heard + [answer(night, question)], fewer - 1, more - 1)
+    }
+  }
+}
+
 proof fn spare_question_does_no_harm(nights: [Night], fewer: Int, more: Int) {
   require is_settled(nights, fewer) and fewer <= more
   claim is_settled(nights, more)
