@@ -2,15 +2,18 @@
 
 A terminal mystery. One of the six people at Madame Lecoq's table has died without noticing, and it
 may be you. Five gallium spoons have gone from hand to hand in the dark, losing a drop in each warm
-palm. Look at what's left of them, ask up to four questions, and name the dead. Mind the gloves, and
+palm. Look at what's left of them, ask a few questions, and name the dead. Mind the gloves, and
 the teacup. The host explains the rules before the lamps go out.
 
     stet build
     tmp/main                  # a new supper each time
     tmp/main --supper 12      # the same supper again, by the number in its title
+    tmp/main --questions 6    # from 3 to 9, and 4 by default; the supper itself doesn't change
     tmp/main --color off      # or always; by default, a terminal gets color unless NO_COLOR is set
 
-It needs a UTF-8 terminal of 80 columns. Press Enter to begin, and then type:
+You can't choose one or two questions, since it takes three to be sure of a proof.
+
+The game needs a UTF-8 terminal of 80 columns. Press Enter to begin, and then type:
 
 | Command | What it does |
 |-|-|
@@ -38,8 +41,12 @@ These hold for every call that returns. None says that the program finishes, or 
   and nobody else's. What you've seen and heard never rules out what really happened.
 - **One answer.** In every supper, the dead person is the only one who fits both the spoons and all
   that the guests could say.
-- **No luck.** Every supper can be solved in three of your four questions: there's a way of asking
-  that leaves exactly one person who could be dead, whatever the answers are.
+- **No luck.** Every supper can be solved in three questions, and so in any number that you can
+  choose: there's a way of asking that leaves exactly one person who could be dead, whatever the
+  answers are.
+- **The allowance.** A game starts with as many questions as it's given, and no line changes that
+  allowance. A supper's number deals the same night with any allowance, and an answer depends only on
+  the night and the question.
 - **A real mystery.** Everyone handles at least two spoons, at least five people are suspects at
   first, and no single answer settles it. The red and yellow spoons meet three hands, and the others
   four. The dead is whoever the first random draw chose, however many nights are then thrown away.
@@ -58,10 +65,10 @@ These hold for every call that returns. None says that the program finishes, or 
   you have one left. Any other line leaves your questions and your evidence as they were. A question
   goes to the first person whom it names. One to a guest has only known words, and names no other
   guest or topic.
-- **The secret.** Two suppers with the same evidence print the same lines, in color or not, apart
-  from the number in the title, until you name someone or get an answer that differs. That covers
-  `why`, but not how long the game takes to start or reply, or what you might infer from how suppers
-  are dealt.
+- **The secret.** Two suppers with the same evidence and allowance print the same lines, in color or
+  not, apart from the number in the title, until you name someone or get an answer that differs. That
+  covers `why`, but not how long the game takes to start or reply, or what you might infer from how
+  suppers are dealt.
 - **Hints.** A question that's hinted at keeps a proof within reach, whatever its answer. The host
   says that it's too late only when no way of asking is sure to work. The questions in "You could
   have proved it by asking" are at most three, and their answers do prove it.
@@ -73,6 +80,9 @@ overlook no explanation of the evidence.
 ## What's only tested
 - That dealing finishes (in about a second at worst, over 30,000 suppers), and that the first draw is
   fair, by counting it over 600,000 supper numbers.
+- That `--questions` is read or refused as it should be, that the host's word for the allowance is the
+  right one, and that the last words are the same with any allowance. That two questions are never
+  sure to be enough.
 - That a line is read as you meant it: splitting it into words, what each word means, accepting a
   good question, and refusing one that doesn't say whom it's for or which spoon it's about. The tests
   try every one-key slip in some twenty lines. A slip that spells another known word, such as "hand"
@@ -87,7 +97,8 @@ overlook no explanation of the evidence.
 - That the rules in the proofs are the ones that the host explains. test/detective.py has its own
   copy of them, and solves 60 suppers of the built game from the screen alone. It then plays each
   again at random, and checks every answer, page of notes and verdict against what really happened.
-  After each answer, it works out every `why` from the screen, and compares it word for word.
+  After each answer, it works out every `why` from the screen, and compares it word for word. It
+  plays 12 of the suppers with another allowance too.
 
 The real night is private to src/game.stet until you name someone. The proofs about whole lines of
 play are in src/fair_play.stet.
