@@ -33,7 +33,9 @@ lucky guess gets that of someone you hadn't cleared. Prove it without a `hint` o
 told that you needed no help.
 
 ## What's proved
-These hold for every call that returns. None says that the program finishes, or never panics.
+These rules are about what the game works out. Reading what you type, and putting the results on the
+screen, are only tested, except where a rule says so. Nor is it proved that the game never hangs or
+crashes.
 
 - **Warmth.** A spoon loses a drop for each warm palm, and none for gloves or for the dead, except
   on the dead's one pass after the teacup.
@@ -44,56 +46,58 @@ These hold for every call that returns. None says that the program finishes, or 
 - **No luck.** Every supper can be solved in three questions, and so in any number that you can
   choose: there's a way of asking that leaves exactly one person who could be dead, whatever the
   answers are.
-- **The allowance.** A game starts with as many questions as it's given, and no line changes that
-  allowance. A supper's number deals the same night with any allowance, and an answer depends only on
-  the night and the question.
+- **The allowance.** You start with the whole of your allowance of questions, and nothing that you
+  type makes it larger or smaller. A supper's number gives the same night and the same answers with
+  any allowance.
 - **A real mystery.** Everyone handles at least two spoons, at least five people are suspects at
   first, and no single answer settles it. The red and yellow spoons meet three hands, and the others
-  four. The dead is whoever the first random draw chose, however many nights are then thrown away.
+  four. The dead is drawn first, and stays the same however often the rest is dealt again.
 - **The verdict** is "proved" just when nobody else could be dead, and "wrong" just when you named
   someone living.
-- **The reasons.** A line of `why fenn` fits just when some night with that dead person and that
-  wearer agrees with all that you've seen and heard, and no line fits just when she can't be dead. A
-  spoon that's said to have lost too many or too few drops did, however it went. One that's said to
+- **The reasons.** A line of `why fenn` says "fits" just when Fenn could be dead with that person in
+  the gloves, by all that you've seen and heard. If she could be dead at all, some line fits. "Too
+  many drops" and "too few drops" are true whichever way the spoon went, and a spoon that's said to
   need the teacup can't come out right without it. Of "nobody could have had the teacup", all that's
-  proved is that no night fits.
-- **Who is cleared.** `why` gives each person the first answer after which they couldn't be dead, and
-  counts only those that cost a question. The dead is never cleared, whoever is cleared stays cleared,
-  and a name is "proved" just when that person alone isn't cleared.
-- **Help.** A line counts as help just when it's read as a `hint` or a `why` after the lamps are lit.
+  proved is that the line doesn't fit.
+- **Who is cleared.** `why` lists each person by the first answer after which they couldn't be dead,
+  counting only answers that cost a question. The dead is never cleared, whoever is cleared stays
+  cleared, and a name is "proved" just when that person alone isn't cleared.
+- **Help.** Once the lamps are lit, a `hint` or a `why` counts as having had help. No other line does,
+  nor does one that's refused.
 - **The cost.** Once the lamps are lit, a line costs one just when it's read as a new question and
   you have one left. Any other line leaves your questions and your evidence as they were. A question
-  goes to the first person whom it names. One to a guest has only known words, and names no other
-  guest or topic.
-- **The secret.** Two suppers with the same evidence and allowance print the same lines, in color or
-  not, apart from the number in the title, until you name someone or get an answer that differs. That
-  covers `why`, but not how long the game takes to start or reply, or what you might infer from how
-  suppers are dealt.
+  goes to the first person whom it names. A question to a guest is never accepted if it has an unknown
+  word, a second guest or a second topic. It isn't proved that a line is read as you meant it.
+- **The secret.** Until you name someone, the screen gives away nothing but the evidence. Two suppers
+  with the same evidence, allowance and colors print the same lines, even for `hint` and `why`, apart
+  from the number in the title. That doesn't cover how long the game takes to start or reply, or what
+  you might infer from how suppers are dealt.
 - **Hints.** A question that's hinted at keeps a proof within reach, whatever its answer. The host
   says that it's too late only when no way of asking is sure to work. The questions in "You could
-  have proved it by asking" are at most three, and their answers do prove it.
+  have proved it by asking" are at most three, and prove it if they're asked from the start.
 
-"One answer", "No luck" and the spoons and suspects of "A real mystery" hold because each supper is
-checked as it's dealt, and dealt again if it fails. What's proved is that those checks are right, and
-overlook no explanation of the evidence.
+"One answer", "No luck" and the first sentence of "A real mystery" hold because each supper is checked
+as it's dealt, and dealt again if it fails. What's proved is that those checks are right, and overlook
+no explanation of the evidence.
 
 ## What's only tested
-- That dealing finishes (in about a second at worst, over 30,000 suppers), and that the first draw is
-  fair, by counting it over 600,000 supper numbers.
+- That dealing finishes (in about a second at worst, over 30,000 suppers), and that the draw of the
+  dead is fair, by counting it over 600,000 supper numbers.
 - That `--questions` is read or refused as it should be, that the host's word for the allowance is the
   right one, and that the last words are the same with any allowance. That two questions are never
   sure to be enough.
 - That a line is read as you meant it: splitting it into words, what each word means, accepting a
   good question, and refusing one that doesn't say whom it's for or which spoon it's about. The tests
   try every one-key slip in some twenty lines. A slip that spells another known word, such as "hand"
-  for "had", is read as it's typed.
+  for "had", is read as it's typed. Some questions that don't say which spoon, such as `ask fenn who
+  held those`, are taken to be about her hands, and cost one (see REVIEWS.md).
 - That the notes show all that was said and nothing else. They're read back after every answer on
   random nights, and compared with a plain model.
 - That `why` lists just the wearers that the notes allow, gives the first reason that applies with the
   earliest spoons, and says that nobody could have had the teacup only when each spoon adds up by itself.
-- That the answers, hints, reasons and verdicts on the screen are the proved ones, and are put into the
-  right words and order. Whose `why` an ending gives, and when it says that you needed no help. The
-  pictures, and the loop in src/main.stet that reads and prints the lines.
+- That the answers, hints, reasons, lists of the cleared and verdicts on the screen are the proved
+  ones, and are put into the right words and order. Whose `why` an ending gives, and when it says that
+  you needed no help. The pictures, and the loop in src/main.stet that reads and prints the lines.
 - That the rules in the proofs are the ones that the host explains. test/detective.py has its own
   copy of them, and solves 60 suppers of the built game from the screen alone. It then plays each
   again at random, and checks every answer, page of notes and verdict against what really happened.
