@@ -37,3 +37,33 @@ One small bug, in reading a question. No wrong answer, reason, hint or verdict w
 - **Two things hint that you're the dead one.** The owner has accepted both, and they're as NOTES.md
   says. A player who was a suspect at first was dead in 342 of 515 suppers. And of the 20 suppers in
   2,000 that took over 0.3 s to deal, the player was dead in 19.
+
+## 2027-01-06, at c4beb84
+No new bug. The code hasn't changed since the review above, so its bug and its gaps still stand.
+
+### What I tried
+- The 15 given cases, and 1,000 random games against a build from before `--questions` (b88f1bb), in
+  color and plain. The output was the same, byte for byte.
+- `hint`, which the detective doesn't check, against the detective's own solver: 8,630 hints in 1,500
+  new suppers, with good and wasted questions mixed. Each question hinted at was on a shortest sure way
+  to a proof, and "heard enough" and "too late" came just when they should.
+- The colored spoons of 8,000 new suppers, read back pixel by pixel against their ribbons and the drops
+  in the notes. In the same suppers, what the ending says of the gloves and the tea. Every pairing of a
+  dead person with their last words came up, and the slowest game took 1.3 s on a busy machine.
+- Some 5,000 one-key slips in `name`, `why me` and `hint`. None named someone else or cost a question.
+  Some 45 lines with wrong titles, odd punctuation or an implied second question, and 24 command lines.
+- A terminal that's resized, stopped and resumed, left idle for two minutes, made non-blocking or
+  closed; Ctrl-C; Ctrl-D in mid-line; and nine settings of `TERM`, `NO_COLOR` and `LANG`.
+
+### Known gaps, for the owner to decide
+- **"Mr", "Mrs" and "Miss" are skipped, though each fits just one guest.** In supper 12,
+  `name Mrs Crewe` names the Captain and loses the game, where `name Dr Crewe` is refused. And
+  `ask miss about Orme's gloves` is put to Mr Orme and costs one, where
+  `ask captain about Orme's gloves` is refused. Going by the surname is a fair reading.
+- **A second question that's only implied is dropped.** `ask fenn red and what she was wearing` costs
+  one and is answered about red alone, where `... what she was holding` is refused. And
+  `ask fenn about the spoon before blue` asks about blue. Both follow from the owner's choice to read
+  a question by its person and topic.
+- **The teacup points at the dead.** README.md leaves out of "The secret" what can be inferred from how
+  suppers are dealt. A guest who had the teacup was the dead one in 2,107 of 6,039 suppers, about twice
+  the one in six of chance. That helps a guess, but not a proof.
