@@ -1,18 +1,9 @@
 // Numbered suppers, played with more or fewer questions than usual.
 import ./cast
 import ./game { Allowance }
+import ./playing { say, supper }
 import ./session { Session }
 import ./testimony { all_questions }
-
-// The lamps have been put out and lit again.
-fn supper(number: Int, questions: Allowance) -> Session {
-  var session = Session.new(number, :plain, questions)
-  _ = session.respond("")
-  session
-}
-
-// The reply, with its lines joined again.
-fn say(edit session: Session, line: Str) -> Text { "{session.respond(line).join(" ").trim()}" }
 
 // Asks each question, and returns the last reply.
 fn ask(edit session: Session, questions: [Str]) -> Text {
