@@ -1,5 +1,6 @@
 // Reads what the player types. A question can't be taken back, nor can a name, so a line that could
 // mean two things is refused.
+import ./cast
 import ./night { Person, Spoon }
 import ./testimony { Question }
 
@@ -112,6 +113,9 @@ fn parse_question(words: [Str]) -> Question {
     }
   }
 
+  // Nor is another guest's title.
+  claim if succeeds and result.witness() != :you { has_nobody_but(words, result.witness()) }
+
   if not begins_with_person(words) { fail Misunderstanding.ask_whom }
   people = words.filter_map(word => person_called(word))
   witness = people[0]
@@ -148,9 +152,37 @@ fn parse_name(words: [Str]) -> Person? {
 
 const separators = ascii_set(" \t.,;:!?'\"")
 
+fn words_in(line: Str) -> List<Str> {
+  line.split_in(separators).filter(word => not word.is_empty())
+}
+
+// Whether the word is the title or the surname that the screen gives this guest.
+spec fn is_shown_for(word: Str, guest: Person) -> Bool {
+  cast.full_name(guest).lower_ascii().cut(' ') is (title, some(surname))
+    and (word == title or word == surname)
+}
+
+spec fn has_nobody_but(words: [Str], person: Person) -> Bool {
+  every word in words {
+    every guest: Person {
+      if is_shown_for(word, guest) { guest == person }
+    }
+  }
+}
+
 pub fn parse(line: Str) -> Command {
+  // Nobody is named or supposed dead, and no guest is questioned, by a line that has another
+  // guest's title or surname.
+  claim if succeeds and result is :accuse(person) | :why_not(person) {
+    has_nobody_but(words_in(line.lower_ascii()), person)
+  }
+
+  claim if succeeds and result is :ask(question) and question.witness() != :you {
+    has_nobody_but(words_in(line.lower_ascii()), question.witness())
+  }
+
   lowered = line.lower_ascii()
-  words = lowered.split_in(separators).filter(word => not word.is_empty())
+  words = words_in(lowered)
   match words {
     [] => if line.is_blank() { :blank } else { :help }
     ["look"] | ["spoons"] => :look

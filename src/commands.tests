@@ -217,3 +217,55 @@ test "a question about a spoon is never charged until it says which" {
 
   expect lines.filter(line => question_in(line) is not none) == []
 }
+
+type Reading = obeyed(Command) | refused(Misunderstanding)
+
+fn reading(line: Str) -> Reading {
+  command = parse(line) catch mistake { return :refused(mistake) }
+  :obeyed(command)
+}
+
+// The line with the word put in at each place after its first word.
+fn with_word(line: Str, word: Str) -> List<Text> {
+  words = line.words().list()
+  List.filled_by(words.size, at => "{words[..=at].join(" ")} {word} {words[at + 1..].join(" ")}")
+}
+
+fn title_on_screen(guest: Person) -> Str { cast.full_name(guest).cut(' ').0 }
+
+test "another guest's title is refused wherever it stands, just as their surname is" {
+  (person, other) = (each(Person.all), each(Person.all[1..]))
+  (opening, rest) = each(
+    ("name", ""),
+    ("accuse the", ""),
+    ("why", ""),
+    ("why not", ""),
+    ("ask", "red"),
+    ("ask about", "'s gloves"),
+    ("ask", ""),
+    ("ask", "red or blue"),
+    ("ask", "red spon"),
+  )
+  if person == other or (person == :you and opening.starts_with("ask")) { return }
+
+  for name in [cast.surname(person), cast.full_name(person)] {
+    line = "{opening} {name} {rest}"
+    readings = with_word(line, title_on_screen(other)).map(typed => reading(typed))
+    expect readings.all(read_as => read_as is :refused(_))
+    expect readings == with_word(line, cast.surname(other)).map(typed => reading(typed))
+  }
+}
+
+test "everyone can be named and supposed dead as the screen calls them" {
+  person = each(Person.all)
+  expect parse("name {cast.full_name(person)}") == :accuse(person)
+  expect parse("why {cast.full_name(person)}") == :why_not(person)
+}
+
+test "Mr, Mrs and Miss name nobody by themselves, and may come up in a question to yourself" {
+  title = each("Mr", "Mrs", "Miss")
+  expect parse("name {title}") fails :name_whom
+  expect parse("why {title}") fails :why_whom
+  expect parse("ask {title} red") fails :ask_whom
+  for line in with_word("ask me red", title) { expect parse(line) == :ask(:spoon(:you, :red)) }
+}
