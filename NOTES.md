@@ -24,6 +24,8 @@
 11. I get exactly as many questions as the host says I may ask.
 12. A supper's number gives the same night, the same answers and the same last words, however many
     questions I choose.
+13. I never name, suppose dead or question a guest by a line that has someone else's title.
+14. A refused line costs no question, doesn't count as help, and doesn't end the game.
 
 ## Other rules that a player would notice
 - `--questions` takes a whole number from 3 to 9, and is 4 if it's left out. Any other value is a bad
@@ -41,6 +43,9 @@
   Whoever speaks of the teacup has said that they took the next spoon.
 - A line that could mean two questions, or two names, is refused. So is "who held it", or any other
   question about holding a spoon that doesn't say which.
+- "Mr" is Orme's title, "Mrs" Ashby's and "Miss" Lovell's. A `name`, an `accuse`, a `why` or a question
+  to a guest is refused if it has someone else's anywhere, with the message that a second person would
+  get. None of the three names anybody by itself. A question to yourself may have any of them.
 - The first line only puts out the lamps, whatever it says, unless it's `quit`.
 - `why` lists each person once, by the answer that cleared them. Only answers that cost a question are
   numbered, and empty rows are left out. People come in the order you, Ashby, Crewe, Fenn, Lovell, Orme.

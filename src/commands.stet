@@ -28,6 +28,26 @@ fn person_called(word: Str) -> Person? {
   }
 }
 
+// "Mr", "Mrs" and "Miss" each fit one guest, but aren't enough to name them: "mr" is one key from
+// "me".
+fn person_mentioned(word: Str) -> Person? {
+  claim person_called(word) is none or result == person_called(word)
+  claim every guest: Person {
+    if is_shown_for(word, guest) { result == guest }
+  }
+
+  match word {
+    "mr" => :orme
+    "mrs" => :ashby
+    "miss" => :lovell
+    else => person_called(word)
+  }
+}
+
+fn mentions_another_guest(words: [Str], person: Person) -> Bool {
+  words.any(word => person_mentioned(word) is some(other) and other != :you and other != person)
+}
+
 type Topic = hands | spoon(Spoon)
 
 fn is_gloves_or_tea(word: Str) -> Bool { word is "glove" | "gloves" | "tea" | "teacup" | "cup" }
@@ -121,9 +141,7 @@ fn parse_question(words: [Str]) -> Question {
   witness = people[0]
 
   // "Me" and "you" aren't a second guest, and asking yourself is free whoever else comes into it.
-  if witness != :you and people.any(person => person != :you and person != witness) {
-    fail Misunderstanding.ask_whom
-  }
+  if witness != :you and mentions_another_guest(words, witness) { fail Misunderstanding.ask_whom }
 
   topic = only(words.filter_map(word => topic_called(word))) else fail Misunderstanding.ask_what
   if not words.all(word => is_known(word)) { fail Misunderstanding.strange_word }
@@ -143,11 +161,12 @@ fn parse_question(words: [Str]) -> Question {
   topic.put_to(witness)
 }
 
-// A name ends the game, so nothing but a title may stand beside it.
+// A name ends the game, so nothing but that person's own title may stand beside it.
 fn parse_name(words: [Str]) -> Person? {
   names = words.filter(word => not is_title(word))
   people = names.filter_map(word => person_called(word))
-  if people.size < names.size { none } else { only(people) }
+  person = try only(people)
+  if people.size < names.size or mentions_another_guest(words, person) { none } else { person }
 }
 
 const separators = ascii_set(" \t.,;:!?'\"")
