@@ -4,6 +4,7 @@ import ./playing { say, supper }
 const name_one = "Name one person, and nothing more: Ashby, Crewe, Fenn, Lovell, Orme or me."
 const why_one = "Say \"why\" alone, or with one person, as in \"why fenn\" or \"why me\"."
 const ask_one_guest = "Begin with the one whom you're asking, and name no other guest: Ashby, Crewe, Fenn, Lovell or Orme."
+const ask_one_thing = "Ask about one thing: red, yellow, green, blue, violet or hands."
 
 // The whole reply to a refused line.
 fn refusal(message: Str, left: Int) -> Text {
@@ -55,4 +56,44 @@ test "a guest answers to their own title, and to no other" {
   expect say(edit session, "ask Miss Fenn blue") == refusal(ask_one_guest, 4)
   expect say(edit session, "ask Dr Fenn blue").contains("The blue spoon never came to me.")
   expect say(edit session, "accuse Mr Orme").contains("A LUCKY GUESS. It was Mr Orme,")
+}
+
+test "a question about a spoon that doesn't say which leaves the proof within reach" {
+  var session = supper(12, 3)
+  for line in [
+    "ask fenn who held those",
+    "ask fenn who held these",
+    "ask fenn who held the thing before her",
+    "ask fenn who held before her",
+    "ask fenn whose hand came after hers",
+    "ask fenn who did she hand off to",
+    "ask fenn who held the spoon after the teacup",
+  ] {
+    expect say(edit session, line) == refusal(ask_one_thing, 3)
+  }
+
+  expect say(edit session, "hint").contains("I should ask Mrs Ashby about hands.")
+}
+
+test "guests are asked only about their own hands" {
+  var session = supper(3, 4)
+  for line in [
+    "ask lovell if she held those",
+    "ask crewe whether he was holding the thing",
+    "ask fenn who wore the gloves",
+    "ask ashby to whom she passed the teacup",
+  ] {
+    expect say(edit session, line) == refusal(ask_one_thing, 4)
+  }
+
+  for (line, answer) in [
+    ("ask fenn who gave her the red spoon", "The red spoon never came to me."),
+    ("ask orme which spoon he took after the teacup", "No gloves, and no teacup."),
+    ("ask Miss Lovell if she was holding something else", "I have had the gloves on"),
+    ("ask Mr Orme what he was holding", "so it costs nothing.)  [1 question left."),
+  ] {
+    expect say(edit session, line).contains(answer)
+  }
+
+  expect say(edit session, "why").contains("Cleared by answer 3: Ashby   Not cleared: Fenn, Lovell")
 }
