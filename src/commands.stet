@@ -136,6 +136,11 @@ fn parse_question(words: [Str]) -> Question {
   // Nor is another guest's title.
   claim if succeeds and result.witness() != :you { has_nobody_but(words, result.witness()) }
 
+  // People speak only for their own hands, so they're never the answer to "who".
+  claim if succeeds and result is :hands(_) {
+    every word in words { word is not "who" | "whom" | "whose" }
+  }
+
   if not begins_with_person(words) { fail Misunderstanding.ask_whom }
   people = words.filter_map(word => person_called(word))
   witness = people[0]

@@ -203,6 +203,8 @@ test "a question about a spoon is never charged until it says which" {
     "this",
     "that",
     "these",
+    "those",
+    "the thing",
     "my one",
     "the first",
     "the next",
@@ -212,7 +214,11 @@ test "a question about a spoon is never charged until it says which" {
   )
 
   lines = (small_words + ["hand", "hands", "held", "holding"]).flat_map(verb => {
-    ["ask fenn who {verb} {spoon}", "ask fenn was {spoon} in your {verb}"]
+    [
+      "ask fenn who {verb} {spoon}",
+      "ask fenn if she {verb} {spoon}",
+      "ask fenn was {spoon} in your {verb}",
+    ]
   })
 
   expect lines.filter(line => question_in(line) is not none) == []
@@ -268,4 +274,32 @@ test "Mr, Mrs and Miss name nobody by themselves, and may come up in a question 
   expect parse("why {title}") fails :why_whom
   expect parse("ask {title} red") fails :ask_whom
   for line in with_word("ask me red", title) { expect parse(line) == :ask(:spoon(:you, :red)) }
+}
+
+// The small words that get this question refused for its topic, wherever they're put after the
+// person. Any other has to leave it the same question. Titles have their own tests.
+fn words_that_blur(line: Str) -> Text {
+  var blurring = List<Text>()
+  for word in small_words.filter(small => small is not "mr" | "mrs" | "miss") {
+    readings = with_word(line, word)[1..].map(typed => reading(typed))
+    if only(readings) == :refused(:ask_what) {
+      blurring.push(word)
+    } else {
+      expect only(readings) == reading(line)
+    }
+  }
+
+  blurring.join(" ")
+}
+
+test "a question about holding is refused just when it asks who, or may mean a spoon" {
+  line = "ask {each("fenn", "me")} {each("hand", "hands", "held", "holding")}"
+  expect words_that_blur(line)
+    == "first it last next one other ribbon spoon spoons that them these thing this those who whom whose"
+}
+
+test "a question about gloves or tea is refused just when it asks who" {
+  (person, thing) = (each("fenn", "me"), each("glove", "gloves", "tea", "teacup", "cup"))
+  expect words_that_blur("ask {person} {thing}") == "who whom whose"
+  expect words_that_blur("ask {person} which spoon was held after the {thing}") == "who whom whose"
 }
