@@ -41,8 +41,10 @@
 - A question costs one even if its answer could have been deduced. Only an exact repeat is free.
 - The notes fill in routes from what was said, by elimination too, but never from the warmth.
   Whoever speaks of the teacup has said that they took the next spoon.
-- A line that could mean two questions, or two names, is refused. So is "who held it", or any other
-  question about holding a spoon that doesn't say which.
+- A line that names two topics, or two people to accuse, is refused.
+- A question about hands, gloves or tea is refused if it has "who", "whom" or "whose". Unless it names
+  the gloves or the tea, it's also refused if it has a word that may mean a spoon: spoon, spoons,
+  ribbon, one, first, next, last, other, it, them, this, that, these, those or thing.
 - "Mr" is Orme's title, "Mrs" Ashby's and "Miss" Lovell's. A `name`, an `accuse`, a `why` or a question
   to a guest is refused if it has someone else's anywhere, with the message that a second person would
   get. None of the three names anybody by itself. A question to yourself may have any of them.

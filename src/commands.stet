@@ -63,7 +63,18 @@ fn topic_called(word: Str) -> Topic? {
 
 fn could_be_a_spoon(word: Str) -> Bool {
   word is "spoon" | "spoons" | "ribbon" | "one" | "first" | "next" | "last" | "other"
-    or word is "it" | "them" | "this" | "that" | "these"
+    or word is "it" | "them" | "this" | "that" | "these" | "those" | "thing"
+}
+
+// Whether a sentence that names just this topic could still be asking about another.
+fn could_mean_another_topic(words: [Str], topic: Topic) -> Bool {
+  if topic != :hands { return false }
+
+  // People speak only for their own hands, so "who" is asking about something else.
+  if words.any(word => word is "who" | "whom" | "whose") { return true }
+
+  // Spoons are held and handed too, so "if she held it" has yet to say what it's about.
+  words.any(word => could_be_a_spoon(word)) and not words.any(word => is_gloves_or_tea(word))
 }
 
 fn Topic.put_to(self, witness: Person) -> Question {
@@ -150,13 +161,7 @@ fn parse_question(words: [Str]) -> Question {
 
   topic = only(words.filter_map(word => topic_called(word))) else fail Misunderstanding.ask_what
   if not words.all(word => is_known(word)) { fail Misunderstanding.strange_word }
-
-  // Spoons are held and handed too, so "who held it" has yet to say what it's about.
-  if topic == :hands
-      and words.any(word => could_be_a_spoon(word))
-      and not words.any(word => is_gloves_or_tea(word)) {
-    fail Misunderstanding.ask_what
-  }
+  if could_mean_another_topic(words, topic) { fail Misunderstanding.ask_what }
 
   // "Orme" with a stray space is two words that are both known.
   for at in 1..words.size {
