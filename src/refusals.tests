@@ -97,3 +97,32 @@ test "guests are asked only about their own hands" {
 
   expect say(edit session, "why").contains("Cleared by answer 3: Ashby   Not cleared: Fenn, Lovell")
 }
+
+test "a question about a spoon and about wearing or drinking is refused whole" {
+  var session = supper(12, 3)
+  for line in [
+    "ask fenn red and what she was wearing",
+    "ask fenn red and what she was holding",
+    "ask orme what he wore and who gave him blue",
+    "ask lovell if she drank before green",
+    "ask crewe what he cradled before the purple spoon",
+    "ask fenn what she was wearing",
+  ] {
+    expect say(edit session, line) == refusal(ask_one_thing, 3)
+  }
+
+  for (line, answer) in [
+    ("hint", "I should ask Mrs Ashby about hands."),
+    ("ask crewe if he was wearing the gloves", "I have had the gloves on"),
+    ("ask lovell if she cradled the teacup", "just before I took the green spoon."),
+  ] {
+    expect say(edit session, line).contains(answer)
+  }
+}
+
+test "a question is read by its topic, and is still refused if it's repeated with a second" {
+  var session = supper(10, 4)
+  expect say(edit session, "ask fenn about the spoon before blue").contains("The blue spoon never")
+  expect say(edit session, "ask fenn blue and what she wore") == refusal(ask_one_thing, 3)
+  expect say(edit session, "ask Dr Fenn blue").contains("so it costs nothing.)  [3 questions left.")
+}
