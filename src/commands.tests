@@ -303,3 +303,13 @@ test "a question about gloves or tea is refused just when it asks who" {
   expect words_that_blur("ask {person} {thing}") == "who whom whose"
   expect words_that_blur("ask {person} which spoon was held after the {thing}") == "who whom whose"
 }
+
+test "a question about a spoon is refused just when it speaks of wearing, cradling or drinking" {
+  color = each(Spoon.all.map(spoon => "{spoon.name}") + ["purple"])
+  expect words_that_blur("ask {each("fenn", "me")} {color}")
+    == "cradle cradled cradling drank drink drinking wear wearing wore worn"
+}
+
+test "no small word is a topic by itself" {
+  expect small_words.filter(word => reading("ask me {word}") != :refused(:ask_what)) == []
+}
