@@ -45,6 +45,10 @@
 - A question about hands, gloves or tea is refused if it has "who", "whom" or "whose". Unless it names
   the gloves or the tea, it's also refused if it has a word that may mean a spoon: spoon, spoons,
   ribbon, one, first, next, last, other, it, them, this, that, these, those or thing.
+- A question that names a color is refused if it has wear, wearing, wore, worn, cradle, cradled,
+  cradling, drink, drinking or drank. None of those is a topic by itself.
+- Those two rules cover a question to yourself too, and both say "Ask about one thing". If the line
+  also has a second guest or an unknown word, it gets the message for that.
 - "Mr" is Orme's title, "Mrs" Ashby's and "Miss" Lovell's. A `name`, an `accuse`, a `why` or a question
   to a guest is refused if it has someone else's anywhere, with the message that a second person would
   get. None of the three names anybody by itself. A question to yourself may have any of them.

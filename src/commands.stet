@@ -66,9 +66,14 @@ fn could_be_a_spoon(word: Str) -> Bool {
     or word is "it" | "them" | "this" | "that" | "these" | "those" | "thing"
 }
 
+fn is_wearing_or_drinking(word: Str) -> Bool {
+  word is "wear" | "wearing" | "wore" | "worn"
+    or word is "cradle" | "cradled" | "cradling" | "drink" | "drinking" | "drank"
+}
+
 // Whether a sentence that names just this topic could still be asking about another.
 fn could_mean_another_topic(words: [Str], topic: Topic) -> Bool {
-  if topic != :hands { return false }
+  if topic is :spoon(_) { return words.any(word => is_wearing_or_drinking(word)) }
 
   // People speak only for their own hands, so "who" is asking about something else.
   if words.any(word => word is "who" | "whom" | "whose") { return true }
