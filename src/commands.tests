@@ -160,7 +160,8 @@ test "a guest who is only spoken of isn't the one who is asked" {
 
 test "whoever else is addressed, the guest in the rest of the sentence is never asked" {
   guest = each(Person.all[1..]).name
-  rest = each("did you pass red to {guest}", "who gave {guest} the gloves")
+  rest =
+    each("did you pass red to {guest}", "who gave {guest} the gloves", "did {guest} wear gloves")
   lines = (small_words + ["", "me", "myself", "you"]).flat_map(word => {
     ["ask {word} {rest}", "ask the {word} one {rest}"]
   })

@@ -31,6 +31,14 @@ test "$(grep -c '^Suppose Dr Fenn were dead' long)" = 1
 grep -q '^Say "why" alone' long
 tail -n 1 long | grep -q '4 questions left'
 
+# A wrong title, a "who" or a second question is noticed after a million words.
+{ echo; for last in 'red mrs' 'hands who' 'red wore'; do
+  printf 'ask fenn '; yes and | head -n 1000000 | tr '\n' ' '; echo "$last"
+done; } | "$PROGRAM" --supper 1 > long
+grep -q '^Begin with the one' long
+test "$(grep -c '^Ask about one thing' long)" = 2
+tail -n 1 long | grep -q '4 questions left'
+
 # A folder is input that can't be read.
 status=0
 "$PROGRAM" --supper 1 < . > unread 2> complaint || status=$?
