@@ -1,11 +1,9 @@
 # Notes
 
 ## Open questions about the spec
-- Should a player be able to choose one or two questions? The ticket for `--questions` asks for 1 to
-  9, but every supper takes three to be sure of a proof, so fewer would break rule 4 and the spec's
-  "the questions allowed are always enough". Easier suppers can't be dealt for them, by rule 12. So 1
-  and 2 are refused as bad options. To allow them, the owner would have to make an exception to rule
-  4, and say what the host promises in place of "three good ones are always enough".
+- Should "hold" count as a second question beside a color, as "held" and "holding" do? It isn't among
+  the owner's words, so `ask fenn red and what did she hold` costs one, and is answered about red alone.
+  Adding it would also refuse `ask fenn did she hold the red spoon`.
 
 ## What must always hold
 1. The spoons melt just as I was told: a drop for each warm palm, none for gloves, and none for the
@@ -80,7 +78,10 @@
 - The dead can wear the gloves, and the rules say so beforehand.
 - A question may be a sentence, and is read by its person and topic, not by its grammar. One with a
   word that the host doesn't know is refused, free. So, despite rule 6, a slip that spells another known
-  word, such as "hand" for "had", can cost a question, and "ask fenn not about red" asks about red.
+  word, such as "hand" for "had", can cost a question, even with only three, and "ask fenn not about
+  red" asks about red.
+- `--questions` takes 3 to 9. One and two stay refused, and rule 4 has no exception.
+- The teacup's holder may stay a better guess than chance.
 - "Me" may stay a good guess: a player who is still a suspect is dead about two times in three. Don't
   deal only nights with six suspects, since the player has the teacup in nine out of ten of those.
 - A supper at which you're dead may take longer to deal. Don't add a pause to hide that.

@@ -25,8 +25,16 @@ The game needs a UTF-8 terminal of 80 columns. Press Enter to begin, and then ty
 | `look`, `notes`, `rules`, `hint`, `help`, `quit` | These cost nothing |
 
 A question may be a sentence that begins with whom you're asking, such as `ask Dr Fenn who gave her the
-red spoon`. If it names a second guest or topic, or has a word that the host doesn't know, it's refused
-and costs nothing.
+red spoon`. It's refused, and costs nothing, if it:
+- names a second guest or topic, or has a word that the host doesn't know
+- has someone else's title, as in `ask Miss Fenn red`. That goes for `name` and `why` too, though a
+  question to yourself may mention any guest or title
+- asks "who", "whom" or "whose" about hands, gloves or tea, since people speak only for their own hands
+- may be about holding a spoon, and doesn't say which, as in `ask fenn if she held those`
+- names a color and also speaks of wearing, cradling or drinking.
+
+No rule can tell what every sentence means. A question is read by its person and topic, so
+`ask fenn about the spoon before blue` asks about blue.
 
 The ending shows what happened, and who had the teacup. A wrong name gets that person's `why`, and a
 lucky guess gets that of someone you hadn't cleared. Prove it without a `hint` or a `why`, and you're
@@ -67,7 +75,11 @@ crashes.
 - **The cost.** Once the lamps are lit, a line costs one just when it's read as a new question and
   you have one left. Any other line leaves your questions and your evidence as they were. A question
   goes to the first person whom it names. A question to a guest is never accepted if it has an unknown
-  word, a second guest or a second topic. It isn't proved that a line is read as you meant it.
+  word, a second guest or a second topic, nor is one about hands that has "who", "whom" or "whose". It
+  isn't proved that a line is read as you meant it.
+- **No mistaken identity.** Nobody is named or supposed dead, and no guest is questioned, by a line
+  with a word that's another guest's title or surname, as the screen spells them. A refused line never
+  ends the game.
 - **The secret.** Until you name someone, the screen gives away nothing but the evidence. Two suppers
   with the same evidence, allowance and colors print the same lines, even for `hint` and `why`, apart
   from the number in the title. That doesn't cover how long the game takes to start or reply, or what
@@ -87,10 +99,10 @@ no explanation of the evidence.
   right one, and that the last words are the same with any allowance. That two questions are never
   sure to be enough.
 - That a line is read as you meant it: splitting it into words, what each word means, accepting a
-  good question, and refusing one that doesn't say whom it's for or which spoon it's about. The tests
-  try every one-key slip in some twenty lines. A slip that spells another known word, such as "hand"
-  for "had", is read as it's typed. Some questions that don't say which spoon, such as `ask fenn who
-  held those`, are taken to be about her hands, and cost one (see REVIEWS.md).
+  good question, and refusing one that doesn't say whom it's for or which spoon it's about, or that
+  has a color beside wearing, cradling or drinking. The tests try every one-key slip in some twenty
+  lines, and every small word that the host knows beside each topic. A slip that spells another known
+  word, such as "hand" for "had", is read as it's typed.
 - That the notes show all that was said and nothing else. They're read back after every answer on
   random nights, and compared with a plain model.
 - That `why` lists just the wearers that the notes allow, gives the first reason that applies with the
