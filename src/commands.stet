@@ -152,7 +152,7 @@ fn parse_question(words: [Str]) -> Question {
   // Nor is another guest's title.
   claim if succeeds and result.witness() != :you { has_nobody_but(words, result.witness()) }
 
-  // People speak only for their own hands, so they're never the answer to "who".
+  // People speak only for their own hands, so a question about hands never asks who.
   claim if succeeds and result is :hands(_) {
     every word in words { word is not "who" | "whom" | "whose" }
   }
@@ -176,7 +176,7 @@ fn parse_question(words: [Str]) -> Question {
   topic.put_to(witness)
 }
 
-// A name ends the game, so nothing but that person's own title may stand beside it.
+// A name ends the game, so nothing but "the" or that person's own title may stand beside it.
 fn parse_name(words: [Str]) -> Person? {
   names = words.filter(word => not is_title(word))
   people = names.filter_map(word => person_called(word))
