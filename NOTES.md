@@ -1,9 +1,7 @@
 # Notes
 
 ## Open questions about the spec
-- Should "hold" count as a second question beside a color, as "held" and "holding" do? It isn't among
-  the owner's words, so `ask fenn red and what did she hold` costs one, and is answered about red alone.
-  Adding it would also refuse `ask fenn did she hold the red spoon`.
+None.
 
 ## What must always hold
 1. The spoons melt just as I was told: a drop for each warm palm, none for gloves, and none for the
@@ -11,19 +9,19 @@
 2. Nobody lies to me.
 3. Exactly one person fits the whole of the evidence, and that person is the dead one.
 4. I can always prove who it is in the questions that I'm given, without luck.
-5. I'm told that I proved it just when nobody else could be dead, and that I'm wrong just when I am.
-6. A typing mistake, a repeated question or a look at my notes never costs me a question.
-7. Nothing on the screen gives the answer away before I name someone, apart from the evidence.
+5. The dead is never cleared, and whoever is cleared stays cleared. I'm told that I proved it just when
+   nobody else could be dead, which is just when the person I name alone is not cleared. I'm told that
+   I'm wrong just when I am.
+6. A typing mistake, a repeated question or a look at my notes never costs me a question. A refused
+   line costs none either, doesn't count as help, and doesn't end the game.
+7. Nothing on the screen gives the answer away before I name someone, apart from the evidence. Even
+   `why` tells me nothing that I couldn't have worked out from the screen.
 8. A line of `why` says "fits" just when some night with that dead person and that wearer agrees with
    all that I've seen and heard, and every reason that I'm given is true.
-9. The dead is never cleared, whoever is cleared stays cleared, and naming someone is PROVED just when
-   they alone are not cleared.
-10. `why` tells me nothing that I couldn't have worked out from the screen.
-11. I get exactly as many questions as the host says I may ask.
-12. A supper's number gives the same night, the same answers and the same last words, however many
+9. I get exactly as many questions as the host says I may ask.
+10. A supper's number gives the same night, the same answers and the same last words, however many
     questions I choose.
-13. I never name, suppose dead or question a guest by a line that has someone else's title.
-14. A refused line costs no question, doesn't count as help, and doesn't end the game.
+11. I never name, suppose dead or question a guest by a line that has someone else's title.
 
 ## Other rules that a player would notice
 - `--questions` takes a whole number from 3 to 9, and is 4 if it's left out. Any other value is a bad
@@ -45,8 +43,12 @@
   ribbon, one, first, next, last, other, it, them, this, that, these, those or thing.
 - A question that names a color is refused if it has wear, wearing, wore, worn, cradle, cradled,
   cradling, drink, drinking or drank. None of those is a topic by itself.
-- Those two rules cover a question to yourself too, and both say "Ask about one thing". If the line
-  also has a second guest or an unknown word, it gets the message for that.
+- Those two rules cover a question to yourself too, and both say "Ask about one thing".
+- "Hold" is no topic, and beside a color it isn't a second question, though "held" and "holding" are.
+  So `ask fenn red and what did she hold` costs one, and is answered about red.
+- A question with several faults gets the message for the first of these: it doesn't begin with a
+  person, or has a second guest; it has no topic, or two; it has an unknown word; it could mean another
+  topic, by the two rules above; it has "or me", which could be "Orme" and counts as a second guest.
 - "Mr" is Orme's title, "Mrs" Ashby's and "Miss" Lovell's. A `name`, an `accuse`, a `why` or a question
   to a guest is refused if it has someone else's anywhere, with the message that a second person would
   get. None of the three names anybody by itself. A question to yourself may have any of them.
