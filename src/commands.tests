@@ -314,3 +314,28 @@ test "a question about a spoon is refused just when it speaks of wearing, cradli
 test "no small word is a topic by itself" {
   expect small_words.filter(word => reading("ask me {word}") != :refused(:ask_what)) == []
 }
+
+test "a question with several faults gets the message for the one that's checked first" {
+  for (line, mistake) in [
+    // Whom it's for comes first,
+    ("ask her red blue spon", Misunderstanding.ask_whom),
+    ("ask fenn orme red blue spon", :ask_whom),
+    ("ask fenn orme red spon", :ask_whom),
+    ("ask miss fenn who wore gloves", :ask_whom),
+    // then whether it names one topic,
+    ("ask fenn red blue spon", :ask_what),
+    ("ask fenn spon", :ask_what),
+    ("ask fenn or me red blue", :ask_what),
+    // then whether each word is known,
+    ("ask fenn red wearing spon", :strange_word),
+    ("ask fenn who held spon", :strange_word),
+    ("ask fenn or me red spon", :strange_word),
+    // then whether it could mean another topic,
+    ("ask fenn or me red wearing", :ask_what),
+    ("ask fenn or me who wore gloves", :ask_what),
+    // and "or me" comes last.
+    ("ask fenn red or me", :ask_whom),
+  ] {
+    expect (line, reading(line)) == (line, :refused(mistake))
+  }
+}

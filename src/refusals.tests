@@ -126,3 +126,19 @@ test "a question is read by its topic, and is still refused if it's repeated wit
   expect say(edit session, "ask fenn blue and what she wore") == refusal(ask_one_thing, 3)
   expect say(edit session, "ask Dr Fenn blue").contains("so it costs nothing.)  [3 questions left.")
 }
+
+test "hold isn't a second question beside a color, and asking yourself has no looser topics" {
+  var session = supper(12, 3)
+  for line in [
+    "ask me who wore the gloves",
+    "ask me red and what I wore",
+    "ask fenn did she hold it",
+  ] {
+    expect say(edit session, line) == refusal(ask_one_thing, 3)
+  }
+
+  answer = "\"I had the red spoon last, from Miss Lovell.\""
+  expect say(edit session, "ask fenn red and what did she hold").contains(answer)
+  expect say(edit session, "ask fenn did she hold the red spoon")
+    .contains("{answer} (You knew that, so it costs nothing.)  [2 questions left.")
+}
