@@ -1,8 +1,12 @@
 // Reads what the player types. A question can't be taken back, nor can a name, so a line that could
 // mean two things is refused.
-import ./cast
-import ./night { Person, Spoon }
+import ./identity { has_nobody_but }
+import ./night { Person }
 import ./testimony { Question }
+import ./vocabulary {
+  Topic, goes_with_a_name, is_gloves_or_tea, is_known, person_called, person_mentioned, spoon_words,
+  topic_called, wearing_or_drinking_words, who_words,
+}
 
 pub type Command =
   | ask(Question)
@@ -19,74 +23,21 @@ pub type Command =
 
 pub type Misunderstanding = unknown | strange_word | ask_whom | ask_what | name_whom | why_whom
 
-fn person_called(word: Str) -> Person? {
-  match word {
-    "me" | "myself" | "you" => :you
-    "captain" => :crewe
-    "doctor" | "dr" => :fenn
-    else => Person.from_name(word)
-  }
-}
-
-// "Mr", "Mrs" and "Miss" each fit one guest, but aren't enough to name them: "mr" is one key from
-// "me".
-fn person_mentioned(word: Str) -> Person? {
-  claim person_called(word) is none or result == person_called(word)
-  claim every guest: Person {
-    if is_shown_for(word, guest) { result == guest }
-  }
-
-  match word {
-    "mr" => :orme
-    "mrs" => :ashby
-    "miss" => :lovell
-    else => person_called(word)
-  }
-}
-
 fn mentions_another_guest(words: [Str], person: Person) -> Bool {
   words.any(word => person_mentioned(word) is some(other) and other != :you and other != person)
 }
 
-type Topic = hands | spoon(Spoon)
-
-fn is_gloves_or_tea(word: Str) -> Bool { word is "glove" | "gloves" | "tea" | "teacup" | "cup" }
-
-fn topic_called(word: Str) -> Topic? {
-  if is_gloves_or_tea(word) { return :hands }
-  match word {
-    "hand" | "hands" | "held" | "holding" => :hands
-    "purple" => :spoon(:violet)
-    else => :spoon(try Spoon.from_name(word))
-  }
-}
-
-fn could_be_a_spoon(word: Str) -> Bool {
-  word is "spoon" | "spoons" | "ribbon" | "one" | "first" | "next" | "last" | "other"
-    or word is "it" | "them" | "this" | "that" | "these" | "those" | "thing"
-}
-
-fn is_wearing_or_drinking(word: Str) -> Bool {
-  word is "wear" | "wearing" | "wore" | "worn"
-    or word is "cradle" | "cradled" | "cradling" | "drink" | "drinking" | "drank"
-}
-
 // Whether a sentence that names just this topic could still be asking about another.
 fn could_mean_another_topic(words: [Str], topic: Topic) -> Bool {
-  if topic is :spoon(_) { return words.any(word => is_wearing_or_drinking(word)) }
+  if topic is :spoon(_) {
+    return words.any(word => wearing_or_drinking_words.has(word))
+  }
 
   // People speak only for their own hands, so "who" is asking about something else.
-  if words.any(word => word is "who" | "whom" | "whose") { return true }
+  if words.any(word => who_words.has(word)) { return true }
 
   // Spoons are held and handed too, so "if she held it" has yet to say what it's about.
-  words.any(word => could_be_a_spoon(word)) and not words.any(word => is_gloves_or_tea(word))
-}
-
-fn Topic.put_to(self, witness: Person) -> Question {
-  match self {
-    :hands => :hands(witness)
-    :spoon(spoon) => :spoon(witness, spoon)
-  }
+  words.any(word => spoon_words.has(word)) and not words.any(word => is_gloves_or_tea(word))
 }
 
 // The one item, however often it's repeated.
@@ -95,38 +46,11 @@ fn only<T: Equal + Copy>(items: [T]) -> T? {
   if items.all(item => item == first) { first } else { none }
 }
 
-// The other words that a question may have. Any word that isn't known could be a misspelled guest
-// or topic, so it's never skipped. Add nothing here that a slip could make of one, such as "re", or
-// "as" beside "by".
-const small_talk = """
-  a about after again all also am an and any anybody anyone anything are ask at be been before by
-  came can come could cradle cradled cradling d dead did didn do does doesn don drank drink drinking
-  during earlier either else end ended ever first for from gave get give given go goes gone got had
-  hadn handed handle handled happened has hasn have haven having he her hers herself him himself his
-  hold how i if in is isn it its just kindly knew know knows last m miss mr mrs much my next not now
-  of off on once one or other own pass passed passes passing please put question reach reached
-  really recall recalls receive received regarding remember remembers ribbon route s said saw say
-  see seen sent she sir so somebody someone something spoon spoons start started t take taken tell
-  that the their them then there these they thing this those time to tonight too took touch touched
-  us use used ve was wasn wear wearing went were weren what when where whether which while who whom
-  whose why will with wore worn would your yours yourself
-  """
-
-const small_words: List<Text> = small_talk.words().map(word => "{word}")
-
-fn is_known(word: Str) -> Bool {
-  person_called(word) is not none
-    or topic_called(word) is not none
-    or small_words.any(small => small == word)
-    or word is "-" | "--" | "–" | "—" | "&" | "/"
-}
-
-fn is_title(word: Str) -> Bool { word is "the" | "mr" | "mrs" | "miss" }
-
 // Whether the sentence begins with the one who is asked. "Her who gave Orme the red spoon" doesn't.
 fn begins_with_person(words: [Str]) -> Bool {
-  opening =
-    words.first_where(word => not is_title(word) and word != "about" and topic_called(word) is none)
+  opening = words.first_where(
+    word => not goes_with_a_name(word) and word != "about" and topic_called(word) is none
+  )
   opening is some(word) and person_called(word) is not none
 }
 
@@ -178,7 +102,7 @@ fn parse_question(words: [Str]) -> Question {
 
 // A name ends the game, so nothing but "the" or that person's own title may stand beside it.
 fn parse_name(words: [Str]) -> Person? {
-  names = words.filter(word => not is_title(word))
+  names = words.filter(word => not goes_with_a_name(word))
   people = names.filter_map(word => person_called(word))
   person = try only(people)
   if people.size < names.size or mentions_another_guest(words, person) { none } else { person }
@@ -188,20 +112,6 @@ const separators = ascii_set(" \t.,;:!?'\"")
 
 fn words_in(line: Str) -> List<Str> {
   line.split_in(separators).filter(word => not word.is_empty())
-}
-
-// Whether the word is the title or the surname that the screen gives this guest.
-spec fn is_shown_for(word: Str, guest: Person) -> Bool {
-  cast.full_name(guest).lower_ascii().cut(' ') is (title, some(surname))
-    and (word == title or word == surname)
-}
-
-spec fn has_nobody_but(words: [Str], person: Person) -> Bool {
-  every word in words {
-    every guest: Person {
-      if is_shown_for(word, guest) { guest == person }
-    }
-  }
 }
 
 pub fn parse(line: Str) -> Command {

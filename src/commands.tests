@@ -1,3 +1,12 @@
+import ./cast
+import ./night { Spoon }
+import ./vocabulary
+
+const courtesy_titles: List<Text> = ["mr", "mrs", "miss"]
+
+// Every known word that names no person and no topic, in alphabetical order.
+const small_words = (vocabulary.small_words.keys() + courtesy_titles).sorted()
+
 test "a question may be short or a whole sentence" {
   line = each(
     "ask fenn red",
@@ -281,7 +290,7 @@ test "Mr, Mrs and Miss name nobody by themselves, and may come up in a question 
 // person. Any other has to leave it the same question. Titles have their own tests.
 fn words_that_blur(line: Str) -> Text {
   var blurring = List<Text>()
-  for word in small_words.filter(small => small is not "mr" | "mrs" | "miss") {
+  for word in small_words.filter(small => not courtesy_titles.has(small)) {
     readings = with_word(line, word)[1..].map(typed => reading(typed))
     if only(readings) == :refused(:ask_what) {
       blurring.push(word)
