@@ -112,19 +112,22 @@ fn parse_question(words: [Str]) -> Question {
 
 // The person whom the question is for, unless that's unclear.
 fn sole_witness(words: [Str]) -> Person? {
-  if not begins_with_person(words) { return none }
-  witness = words.filter_map(word => person_called(word))[0]
+  witness = try opening_person(words)
 
   // Asking yourself is free, whoever else comes into it.
   if witness != :you and mentions_another_guest(words, witness) { none } else { witness }
 }
 
-// Whether the sentence begins with the one who is asked. "Her who gave Orme the red spoon" doesn't.
-fn begins_with_person(words: [Str]) -> Bool {
-  opening = words.first_where(
-    word => not goes_with_a_name(word) and word != "about" and topic_called(word) is none
-  )
-  opening is some(word) and person_called(word) is not none
+// The person whom the sentence begins with. "Her who gave Orme the red spoon" begins with nobody.
+fn opening_person(words: [Str]) -> Person? {
+  claim result is none or result == words.filter_map(word => person_called(word)).first()
+
+  for word in words {
+    if person_called(word) is some(person) { return person }
+    if not goes_with_a_name(word) and word != "about" and topic_called(word) is none { return none }
+  }
+
+  none
 }
 
 // "Me" and "you" aren't a second guest.

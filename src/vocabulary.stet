@@ -65,17 +65,17 @@ pub fn topic_called(word: Str) -> Topic? {
 
 // These may mean a spoon, without saying which.
 pub const spoon_words =
-  word_set("spoon spoons ribbon one first next last other it them this that these those thing")
+  word_list("spoon spoons ribbon one first next last other it them this that these those thing")
 
 // These speak of the gloves or the tea, without naming them.
 pub const wearing_or_drinking_words =
-  word_set("wear wearing wore worn cradle cradled cradling drink drinking drank")
+  word_list("wear wearing wore worn cradle cradled cradling drink drinking drank")
 
-pub const who_words = word_set("who whom whose")
+pub const who_words = word_list("who whom whose")
 
 // These only fill out a sentence. "Hold" is one of them, so that "did she hold the red spoon" has
 // just one topic.
-const filler_words = word_set("""
+const filler_words = word_list("""
   a about after again all also am an and any anybody anyone anything are ask at be been before by
   came can come could d dead did didn do does doesn don during earlier either else end ended ever
   for from gave get give given go goes gone got had hadn handed handle handled happened has hasn
@@ -87,10 +87,9 @@ const filler_words = word_set("""
   what when where whether which while why will with would your yours yourself
   """)
 
-pub const small_words =
-  filler_words.union(spoon_words).union(wearing_or_drinking_words).union(who_words)
+pub const small_words = Set.of(filler_words + spoon_words + wearing_or_drinking_words + who_words)
 
-fn word_set(words: Str) -> Set<Text> { Set.of(words.words().map(word => "{word}")) }
+fn word_list(words: Str) -> List<Text> { words.words().map(word => "{word}") }
 
 fn is_punctuation(word: Str) -> Bool { word is "-" | "--" | "–" | "—" | "&" | "/" }
 
