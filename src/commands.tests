@@ -1,11 +1,6 @@
 import ./cast
 import ./night { Spoon }
-import ./vocabulary
-
-const courtesy_titles: List<Text> = ["mr", "mrs", "miss"]
-
-// Every known word that names no person and no topic, in alphabetical order.
-const small_words = (vocabulary.small_words.keys() + courtesy_titles).sorted()
+import ./reading { courtesy_titles, minor_words, question_in, reading, with_word }
 
 test "a question may be short or a whole sentence" {
   line = each(
@@ -90,12 +85,6 @@ test "a misspelled word doesn't leave the rest of a sentence to ask something el
   expect question_in(line) is none
 }
 
-// The question that the line would be charged for. Asking yourself is free.
-fn question_in(line: Str) -> Question? {
-  command = parse(line) catch _ { return none }
-  if command is :ask(question) and question.witness() != :you { question } else { none }
-}
-
 // Every line that's one slip from this one: a key missed, added, mistaken or swapped with the next.
 fn slips(line: Str) -> List<Text> {
   var lines = List<Text>()
@@ -159,7 +148,7 @@ test "no small word is a slip for a guest, a spoon or a thing that's held" {
       + Spoon.all.map(spoon => "{spoon.name}")
       + ["captain", "doctor", "purple", "gloves", "teacup", "tea", "cup"]
   )
-  expect slips(word).filter(typed => small_words.has(typed)) == []
+  expect slips(word).filter(typed => minor_words.has(typed)) == []
 }
 
 test "a guest who is only spoken of isn't the one who is asked" {
@@ -171,7 +160,7 @@ test "whoever else is addressed, the guest in the rest of the sentence is never 
   guest = each(Person.all[1..]).name
   rest =
     each("did you pass red to {guest}", "who gave {guest} the gloves", "did {guest} wear gloves")
-  lines = (small_words + ["", "me", "myself", "you"]).flat_map(word => {
+  lines = (minor_words + ["", "me", "myself", "you"]).flat_map(word => {
     ["ask {word} {rest}", "ask the {word} one {rest}"]
   })
 
@@ -223,7 +212,7 @@ test "a question about a spoon is never charged until it says which" {
     "the ribbon",
   )
 
-  lines = (small_words + ["hand", "hands", "held", "holding"]).flat_map(verb => {
+  lines = (minor_words + ["hand", "hands", "held", "holding"]).flat_map(verb => {
     [
       "ask fenn who {verb} {spoon}",
       "ask fenn if she {verb} {spoon}",
@@ -232,19 +221,6 @@ test "a question about a spoon is never charged until it says which" {
   })
 
   expect lines.filter(line => question_in(line) is not none) == []
-}
-
-type Reading = obeyed(Command) | refused(Misunderstanding)
-
-fn reading(line: Str) -> Reading {
-  command = parse(line) catch mistake { return :refused(mistake) }
-  :obeyed(command)
-}
-
-// The line with the word put in at each place after its first word.
-fn with_word(line: Str, word: Str) -> List<Text> {
-  words = line.words().list()
-  List.filled_by(words.size, at => "{words[..=at].join(" ")} {word} {words[at + 1..].join(" ")}")
 }
 
 fn title_on_screen(guest: Person) -> Str { cast.full_name(guest).cut(' ').0 }
@@ -290,7 +266,7 @@ test "Mr, Mrs and Miss name nobody by themselves, and may come up in a question 
 // person. Any other has to leave it the same question. Titles have their own tests.
 fn words_that_blur(line: Str) -> Text {
   var blurring = List<Text>()
-  for word in small_words.filter(small => not courtesy_titles.has(small)) {
+  for word in minor_words.filter(small => not courtesy_titles.has(small)) {
     readings = with_word(line, word)[1..].map(typed => reading(typed))
     if only(readings) == :refused(:ask_what) {
       blurring.push(word)
@@ -321,7 +297,7 @@ test "a question about a spoon is refused just when it speaks of wearing, cradli
 }
 
 test "no small word is a topic by itself" {
-  expect small_words.filter(word => reading("ask me {word}") != :refused(:ask_what)) == []
+  expect minor_words.filter(word => reading("ask me {word}") != :refused(:ask_what)) == []
 }
 
 test "a question with several faults gets the message for the one that's checked first" {

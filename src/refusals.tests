@@ -50,7 +50,7 @@ test "a question or a why with someone else's title is free, and isn't help" {
 }
 
 test "a guest answers to their own title, and to no other" {
-  var session = supper(10, 4)
+  var session = supper(10)
   expect say(edit session, "why Mr Orme").starts_with("Suppose Mr Orme were dead.")
   expect say(edit session, "why Mrs Orme") == refusal(why_one, 4)
   expect say(edit session, "ask Miss Fenn blue") == refusal(ask_one_guest, 4)
@@ -76,7 +76,7 @@ test "a question about a spoon that doesn't say which leaves the proof within re
 }
 
 test "guests are asked only about their own hands" {
-  var session = supper(3, 4)
+  var session = supper(3)
   for line in [
     "ask lovell if she held those",
     "ask crewe whether he was holding the thing",
@@ -121,7 +121,7 @@ test "a question about a spoon and about wearing or drinking is refused whole" {
 }
 
 test "a question is read by its topic, and is still refused if it's repeated with a second" {
-  var session = supper(10, 4)
+  var session = supper(10)
   expect say(edit session, "ask fenn about the spoon before blue").contains("The blue spoon never")
   expect say(edit session, "ask fenn blue and what she wore") == refusal(ask_one_thing, 3)
   expect say(edit session, "ask Dr Fenn blue").contains("so it costs nothing.)  [3 questions left.")

@@ -1,18 +1,14 @@
 import ./game { usual_allowance }
 import ./night { Night, Person }
+import ./playing { between, play, say, supper, supper_before_dark }
 import ./testimony { answer, questions_for }
 
-const first_supper = Session.new(1, :plain, usual_allowance)
-
-fn begun() -> Session {
-  var session = first_supper
-  _ = session.respond("")
-  session
-}
+// This is dealt just once, when the tests are built.
+const first_supper = supper(1)
 
 test "mistakes, repeats and looking are free" {
-  var session = begun()
-  _ = session.respond("ask fenn hands")
+  var session = first_supper
+  play(edit session, ["ask fenn hands"])
   line = each(
     "ask fen red",
     "ask fenn",
@@ -37,68 +33,62 @@ test "mistakes, repeats and looking are free" {
 }
 
 test "after four questions, only a name will do" {
-  var session = begun()
-  for guest in ["ashby", "crewe", "fenn", "lovell"] { _ = session.respond("ask {guest} hands") }
+  var session = first_supper
+  for guest in ["ashby", "crewe", "fenn", "lovell"] { play(edit session, ["ask {guest} hands"]) }
   expect session.respond("ask orme hands")
     == ["", host.out_of_time, "", "[No questions left. Name the dead.]"]
 
-  _ = session.respond("name orme")
+  play(edit session, ["name orme"])
   expect session.phase == :over
 }
 
 test "the first line only puts out the lamps, unless it's quit" {
-  var session = first_supper
-  _ = session.respond(each("name fenn", "ask fenn red", "yes"))
+  var session = supper_before_dark(1)
+  play(edit session, [each("name fenn", "ask fenn red", "yes")])
   expect session.phase == :questioning and session.game.questions_left == 4
 
-  session = first_supper
-  _ = session.respond("quit")
+  session = supper_before_dark(1)
+  play(edit session, ["quit"])
   expect session.phase == :over
 }
 
 test "any line gets an answer that fits the terminal" (line: Text) {
-  var session = Session { ..first_supper, phase: :questioning }
+  var session = first_supper
   expect session.respond(line).all(shown => shown.char_count() < 80)
 }
 
-// The words between the two phrases, once the lines are joined again.
-fn between(lines: [Text], before: Str, after: Str) -> Text? {
-  text = lines.join(" ")
-  "{(try text.cut_text(before).1).cut_text(after).0}"
-}
-
 test "each hint can be typed as it's given, until the host has heard enough" {
-  var session = begun()
-  while between(session.respond("hint"), "I should ask ", ".") is some(question) {
+  var session = first_supper
+  loop {
+    hint = say(edit session, "hint")
+    if hint.contains("You have heard enough.") { break }
+
     left = session.game.questions_left
-    _ = session.respond("ask {question}")
+    play(edit session, ["ask {between(hint, "I should ask ", ".")}"])
     expect session.game.questions_left == left - 1
   }
 
-  expect session.respond("hint").join(" ").contains("You have heard enough.")
   expect session.game.evidence.suspects().size == 1 and session.game.questions_left >= 1
 }
 
 test "the host admits it when the questions have been wasted" {
-  var session = begun()
-  for spoon in ["red", "yellow", "green", "blue"] { _ = session.respond("ask orme {spoon}") }
+  var session = first_supper
+  for spoon in ["red", "yellow", "green", "blue"] { play(edit session, ["ask orme {spoon}"]) }
   expect session.game.evidence.suspects().size > 1
-  expect session.respond("hint").join(" ").contains("too late")
+  expect say(edit session, "hint").contains("too late")
 }
 
 test "an ending without proof lists questions that do prove it" {
   set_time_limit(120s)
-  var start = Session.new(each(0..8), :plain, usual_allowance)
-  _ = start.respond("")
+  start = supper(each(0..8))
 
   // The list starts afresh, whatever has been asked.
   var session = copy start
-  _ = session.respond("ask orme blue")
-  questions =
-    between(session.respond("name me"), "proved it by asking ", ".") else panic("none listed")
+  play(edit session, ["ask orme blue"])
+  questions = between(say(edit session, "name me"), "proved it by asking ", ".")
 
   session = start
-  for question in questions.split_text(", then ") { _ = session.respond("ask {question}") }
+  for question in questions.split_text(", then ") { play(edit session, ["ask {question}"]) }
   expect session.game.evidence.suspects().size == 1
   expect session.game.questions_left == 4 - questions.split_text(", then ").size
 }

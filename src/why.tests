@@ -1,27 +1,9 @@
 // Numbered suppers, played line by line.
-import ./game { usual_allowance }
-import ./session { Session }
-
-fn after(take session: Session, lines: [Str]) -> Session {
-  for line in lines { _ = session.respond(line) }
-  session
-}
-
-// The first line puts out the lamps.
-fn supper(number: Int, lines: [Str]) -> Session {
-  after(Session.new(number, :plain, usual_allowance), lines)
-}
-
-// What's printed between the opening blank line and the prompt.
-fn reply(edit session: Session, line: Str) -> Text {
-  lines = session.respond(line)
-  expect lines[0] == ""
-  "{lines[1..].join("\n").cut_text("\n\n[").0}"
-}
+import ./playing { play, screen_after, supper, supper_before_dark }
 
 test "there's a line for each possible wearer, until one owns up to the gloves" {
-  var session = supper(12, [""])
-  expect reply(edit session, "why fenn") == """
+  var session = supper(12)
+  expect screen_after(edit session, "why fenn") == """
     Suppose Dr Fenn were dead.
       Gloves on Ashby: yellow lost too few drops.
       Gloves on Crewe: needs the teacup before both red and violet.
@@ -31,7 +13,7 @@ test "there's a line for each possible wearer, until one owns up to the gloves" 
     The evidence doesn't clear Dr Fenn.
     """
 
-  expect reply(edit session, "why me") == """
+  expect screen_after(edit session, "why me") == """
     Suppose you were dead.
       Gloves on Ashby: green lost too few drops.
       Gloves on Crewe: yellow lost too many drops.
@@ -41,8 +23,8 @@ test "there's a line for each possible wearer, until one owns up to the gloves" 
     The evidence clears you.
     """
 
-  session = after(session, ["ask ashby hands", "ask crewe hands"])
-  expect reply(edit session, "Why not Dr Fenn?") == """
+  play(edit session, ["ask ashby hands", "ask crewe hands"])
+  expect screen_after(edit session, "Why not Dr Fenn?") == """
     Suppose Dr Fenn were dead.
       Gloves on Crewe: needs the teacup before both red and violet.
     The evidence clears Dr Fenn.
@@ -50,8 +32,8 @@ test "there's a line for each possible wearer, until one owns up to the gloves" 
 }
 
 test "the dead may wear the gloves, or need the teacup for a different spoon with each wearer" {
-  var session = supper(3, [""])
-  expect reply(edit session, "why lovell") == """
+  var session = supper(3)
+  expect screen_after(edit session, "why lovell") == """
     Suppose Miss Lovell were dead.
       Gloves on Ashby: violet lost too many drops.
       Gloves on Crewe: violet lost too many drops.
@@ -63,8 +45,8 @@ test "the dead may wear the gloves, or need the teacup for a different spoon wit
 }
 
 test "once the teacup's holder is known, nobody else can have been warmed by it" {
-  var session = supper(115, [""])
-  expect reply(edit session, "why me") == """
+  var session = supper(115)
+  expect screen_after(edit session, "why me") == """
     Suppose you were dead.
       Gloves on Ashby: fits, with the teacup before yellow.
       Gloves on Crewe: yellow lost too few drops.
@@ -74,7 +56,7 @@ test "once the teacup's holder is known, nobody else can have been warmed by it"
     The evidence doesn't clear you.
     """
 
-  expect reply(edit session, "why ashby") == """
+  expect screen_after(edit session, "why ashby") == """
     Suppose Mrs Ashby were dead.
       Gloves on Ashby: blue lost too few drops.
       Gloves on Crewe: red lost too many drops.
@@ -86,27 +68,27 @@ test "once the teacup's holder is known, nobody else can have been warmed by it"
 }
 
 test "a player in gloves is the only possible wearer" {
-  var session = supper(10, [""])
-  expect reply(edit session, "why me") == """
+  var session = supper(10)
+  expect screen_after(edit session, "why me") == """
     Suppose you were dead.
       Gloves on you: yellow lost too few drops.
     The evidence clears you.
     """
 
-  expect reply(edit session, "why orme") == """
+  expect screen_after(edit session, "why orme") == """
     Suppose Mr Orme were dead.
       Gloves on you: fits, with the teacup before red.
     The evidence doesn't clear Mr Orme.
     """
 
-  session = after(session, ["ask orme hands"])
-  expect reply(edit session, "why orme") == """
+  play(edit session, ["ask orme hands"])
+  expect screen_after(edit session, "why orme") == """
     Suppose Mr Orme were dead.
       Gloves on you: fits, with the teacup before red.
     The evidence doesn't clear Mr Orme.
     """
 
-  expect reply(edit session, "why the captain") == """
+  expect screen_after(edit session, "why the captain") == """
     Suppose Captain Crewe were dead.
       Gloves on you: violet lost too many drops.
     The evidence clears Captain Crewe.
@@ -114,15 +96,16 @@ test "a player in gloves is the only possible wearer" {
 }
 
 test "every spoon may add up, and yet leave nobody to have had the teacup" {
-  var session = supper(113, ["", "ask ashby hands", "ask crewe hands", "ask fenn hands"])
-  expect reply(edit session, "why lovell") == """
+  var session = supper(113)
+  play(edit session, ["ask ashby hands", "ask crewe hands", "ask fenn hands"])
+  expect screen_after(edit session, "why lovell") == """
     Suppose Miss Lovell were dead.
       Gloves on Lovell: red lost too few drops.
       Gloves on Orme: nobody could have had the teacup.
     The evidence clears Miss Lovell.
     """
 
-  expect reply(edit session, "why orme") == """
+  expect screen_after(edit session, "why orme") == """
     Suppose Mr Orme were dead.
       Gloves on Lovell: nobody could have had the teacup.
       Gloves on Orme: red lost too few drops.
@@ -130,8 +113,8 @@ test "every spoon may add up, and yet leave nobody to have had the teacup" {
     """
 
   // This is the last question.
-  session = after(session, ["ask lovell hands"])
-  expect reply(edit session, "why orme") == """
+  play(edit session, ["ask lovell hands"])
+  expect screen_after(edit session, "why orme") == """
     Suppose Mr Orme were dead.
       Gloves on Lovell: nobody could have had the teacup.
     The evidence clears Mr Orme.
@@ -139,21 +122,21 @@ test "every spoon may add up, and yet leave nobody to have had the teacup" {
 }
 
 test "a why that isn't understood is told what to say" {
-  var session = supper(12, [""])
-  expect reply(edit session, each("why fenn orme", "why fen", "why fenn red", "why not"))
+  var session = supper(12)
+  expect screen_after(edit session, each("why fenn orme", "why fen", "why fenn red", "why not"))
     == `Say "why" alone, or with one person, as in "why fenn" or "why me".`
 }
 
 test "why alone numbers only the answers that cost a question, and leaves out empty rows" {
-  var session = supper(12, [""])
-  expect reply(edit session, "why") == """
+  var session = supper(12)
+  expect screen_after(edit session, "why") == """
       Cleared from the start: you
       Not cleared: Ashby, Crewe, Fenn, Lovell, Orme
     """
 
-  session = after(session, ["ask ashby hands", "ask ashby hands", "ask me red"])
-  session = after(session, ["ask crewe hands", "ask ashby red"])
-  expect reply(edit session, "why") == """
+  play(edit session, ["ask ashby hands", "ask ashby hands", "ask me red"])
+  play(edit session, ["ask crewe hands", "ask ashby red"])
+  expect screen_after(edit session, "why") == """
       Cleared from the start: you
       Cleared by answer 2: Crewe, Fenn, Orme
       Cleared by answer 3: Lovell
@@ -162,15 +145,16 @@ test "why alone numbers only the answers that cost a question, and leaves out em
 }
 
 test "nobody need be cleared from the start" {
-  var session = supper(115, [""])
-  expect reply(edit session, "why") == """
+  var session = supper(115)
+  expect screen_after(edit session, "why") == """
       Not cleared: you, Ashby, Crewe, Fenn, Lovell, Orme
     """
 }
 
 test "the first answer is answer 1" {
-  var session = supper(10, ["", "ask orme hands"])
-  expect reply(edit session, "why") == """
+  var session = supper(10)
+  play(edit session, ["ask orme hands"])
+  expect screen_after(edit session, "why") == """
       Cleared from the start: you
       Cleared by answer 1: Ashby, Crewe, Fenn
       Not cleared: Lovell, Orme
@@ -178,8 +162,9 @@ test "the first answer is answer 1" {
 }
 
 test "why alone works with no questions left" {
-  var session = supper(113, ["", "ashby hands", "crewe hands", "fenn hands", "lovell hands"])
-  expect reply(edit session, "why") == """
+  var session = supper(113)
+  play(edit session, ["ashby hands", "crewe hands", "fenn hands", "lovell hands"])
+  expect screen_after(edit session, "why") == """
       Cleared from the start: you
       Cleared by answer 2: Crewe
       Cleared by answer 3: Lovell, Orme
@@ -188,8 +173,8 @@ test "why alone works with no questions left" {
 }
 
 test "help lists why" {
-  var session = supper(12, [""])
-  expect reply(edit session, "help") == """
+  var session = supper(12)
+  expect screen_after(edit session, "help") == """
       ask fenn red     Did she have that spoon? From whom, and to whom?
       ask fenn hands   Did she have the gloves, or the teacup, and when?
       name fenn        Say who is dead, which ends the game. Or: name me
@@ -208,8 +193,8 @@ fn from_the_key(ending: Str) -> Str {
 }
 
 test "a wrong name is explained, even if the evidence allowed it" {
-  var session = supper(115, [""])
-  expect from_the_key(reply(edit session, "name fenn")) == """
+  var session = supper(115)
+  expect from_the_key(screen_after(edit session, "name fenn")) == """
       (gloved)   *dead*   ~dead, but warm from the teacup~
       Teacup: you, just before yellow
 
@@ -227,8 +212,9 @@ test "a wrong name is explained, even if the evidence allowed it" {
 }
 
 test "a wrong name is explained by all that had been heard" {
-  var session = supper(113, ["", "ashby hands", "crewe hands", "fenn hands", "lovell hands"])
-  expect from_the_key(reply(edit session, "name orme")) == """
+  var session = supper(113)
+  play(edit session, ["ashby hands", "crewe hands", "fenn hands", "lovell hands"])
+  expect from_the_key(screen_after(edit session, "name orme")) == """
       (gloved)   *dead*
       Teacup: Orme, just before violet
 
@@ -242,8 +228,9 @@ test "a wrong name is explained by all that had been heard" {
 }
 
 test "a lucky guess is shown the first other person who wasn't cleared" {
-  var session = supper(3, ["", "ask ashby green"])
-  expect from_the_key(reply(edit session, "name lovell")) == """
+  var session = supper(3)
+  play(edit session, ["ask ashby green"])
+  expect from_the_key(screen_after(edit session, "name lovell")) == """
       (gloved, and dead as well)
       Teacup: Fenn, just before green
 
@@ -261,9 +248,10 @@ test "a lucky guess is shown the first other person who wasn't cleared" {
 }
 
 fn proved_after(lines: [Str]) -> Text {
-  var session = supper(12, lines)
-  session = after(session, ["ask ashby why she wore gloves", "ask crewe hands", "ask ashby red"])
-  from_the_key(reply(edit session, "name ashby"))
+  var session = supper_before_dark(12)
+  play(edit session, lines)
+  play(edit session, ["ask ashby why she wore gloves", "ask crewe hands", "ask ashby red"])
+  from_the_key(screen_after(edit session, "name ashby"))
 }
 
 test "a proof is unaided despite the first line, a refused line or a look at the notes" {
