@@ -29,6 +29,11 @@ pub fn screen_after(edit session: Session, line: Str) -> Text {
   "{lines[1..].join("\n").cut_text("\n\n[").0}"
 }
 
+// The whole reply to a refused line, as `say` gives it.
+pub fn refusal(message: Str, left: Int) -> Text {
+  "{message}  [{left} questions left. Ask, or name the dead.]"
+}
+
 // The text between the two phrases. The first has to be there.
 pub fn between(text: Str, before: Str, after: Str) -> Text {
   "{(text.cut_text(before).1 else panic("no {before} in {text}")).cut_text(after).0}"

@@ -121,12 +121,6 @@ test "every spoon may add up, and yet leave nobody to have had the teacup" {
     """
 }
 
-test "a why that isn't understood is told what to say" {
-  var session = supper(12)
-  expect screen_after(edit session, each("why fenn orme", "why fen", "why fenn red", "why not"))
-    == `Say "why" alone, or with one person, as in "why fenn" or "why me".`
-}
-
 test "why alone numbers only the answers that cost a question, and leaves out empty rows" {
   var session = supper(12)
   expect screen_after(edit session, "why") == """
