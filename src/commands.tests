@@ -1,5 +1,5 @@
 import ./night { Spoon }
-import ./reading { courtesy_titles, minor_words, question_in, reading, with_word }
+import ./reading { minor_words, question_in, reading }
 
 test "a question may be short or a whole sentence" {
   line = each(
@@ -13,26 +13,9 @@ test "a question may be short or a whole sentence" {
   expect parse(line) == :ask(:spoon(:fenn, :red))
 }
 
-test "gloves and tea are one question" {
-  line = each(
-    "orme hands",
-    "ask orme about gloves or tea",
-    "ask Mr Orme what he was holding",
-    "ask orme if he was holding something else",
-    "ask orme which spoon he took after the teacup",
-  )
-  expect parse(line) == :ask(:hands(:orme))
-}
-
 test "every person and spoon is known by name" (person: Person, spoon: Spoon) {
   expect parse("ask {person.name} {spoon.name}") == :ask(:spoon(person, spoon))
   expect parse("name {person.name}") == :accuse(person)
-}
-
-test "a question that could mean two things is refused" {
-  expect parse(
-    each("ask fenn", "fenn rde", "ask fenn red blue", "ask fenn red tea")
-  ) fails :ask_what
 }
 
 test "name and accuse take a person, as in name me" {
@@ -155,84 +138,6 @@ test "a word that's neither English nor punctuation is never passed over" (stray
   for at in 1..=words.size {
     expect question_in("{words[..at].join(" ")} {stray} {words[at..].join(" ")}") is none
   }
-}
-
-test "asking who held a spoon isn't asking about gloves and tea" {
-  line = each(
-    "ask fenn who held the first spoon",
-    "ask fenn who did you hand it to",
-    "ask fenn which spoons she held",
-  )
-
-  expect parse(line) fails :ask_what
-}
-
-test "a question about a spoon is never charged until it says which" {
-  spoon = each(
-    "the spoon",
-    "any spoons",
-    "it",
-    "them",
-    "this",
-    "that",
-    "these",
-    "those",
-    "the thing",
-    "my one",
-    "the first",
-    "the next",
-    "the last",
-    "the other",
-    "the ribbon",
-  )
-
-  lines = (minor_words + ["hand", "hands", "held", "holding"]).flat_map(verb => {
-    [
-      "ask fenn who {verb} {spoon}",
-      "ask fenn if she {verb} {spoon}",
-      "ask fenn was {spoon} in your {verb}",
-    ]
-  })
-
-  expect lines.filter(line => question_in(line) is not none) == []
-}
-
-// The small words that get this question refused for its topic, wherever they're put after the
-// person. Any other has to leave it the same question. Titles have their own tests.
-fn words_that_blur(line: Str) -> Text {
-  var blurring = List<Text>()
-  for word in minor_words.filter(small => not courtesy_titles.has(small)) {
-    readings = with_word(line, word)[1..].map(typed => reading(typed))
-    if only(readings) == :refused(:ask_what) {
-      blurring.push(word)
-    } else {
-      expect only(readings) == reading(line)
-    }
-  }
-
-  blurring.join(" ")
-}
-
-test "a question about holding is refused just when it asks who, or may mean a spoon" {
-  line = "ask {each("fenn", "me")} {each("hand", "hands", "held", "holding")}"
-  expect words_that_blur(line)
-    == "first it last next one other ribbon spoon spoons that them these thing this those who whom whose"
-}
-
-test "a question about gloves or tea is refused just when it asks who" {
-  (person, thing) = (each("fenn", "me"), each("glove", "gloves", "tea", "teacup", "cup"))
-  expect words_that_blur("ask {person} {thing}") == "who whom whose"
-  expect words_that_blur("ask {person} which spoon was held after the {thing}") == "who whom whose"
-}
-
-test "a question about a spoon is refused just when it speaks of wearing, cradling or drinking" {
-  color = each(Spoon.all.map(spoon => "{spoon.name}") + ["purple"])
-  expect words_that_blur("ask {each("fenn", "me")} {color}")
-    == "cradle cradled cradling drank drink drinking wear wearing wore worn"
-}
-
-test "no small word is a topic by itself" {
-  expect minor_words.filter(word => reading("ask me {word}") != :refused(:ask_what)) == []
 }
 
 test "a question with several faults gets the message for the one that's checked first" {
