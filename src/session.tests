@@ -26,7 +26,7 @@ test "mistakes, repeats and looking are free" {
     "fenn tea",
     "ask me red",
     "ask fen did you pass the red spoon to Orme",
-    "ask orme who held the rde spoon",
+    "ask orme if he held rde",
     "ask Dr Fenn whether she wore the gloves",
   )
   expect session.respond(line).last() == "[3 questions left. Ask, or name the dead.]"
