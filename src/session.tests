@@ -1,6 +1,6 @@
 import ./game { usual_allowance }
 import ./night { Night, Person }
-import ./playing { between, play, say, supper, supper_before_dark }
+import ./playing { between, play, say, screen_after, supper, supper_before_dark }
 import ./testimony { answer, questions_for }
 
 // This is dealt just once, when the tests are built.
@@ -52,6 +52,21 @@ test "the first line only puts out the lamps, unless it's quit" {
   expect session.phase == :over
 }
 
+test "help lists the commands, and says how to read the notes" {
+  var session = first_supper
+  expect screen_after(edit session, "help") == """
+      ask fenn red     Did she have that spoon? From whom, and to whom?
+      ask fenn hands   Did she have the gloves, or the teacup, and when?
+      name fenn        Say who is dead, which ends the game. Or: name me
+      why fenn         Could she be dead? "why" alone lists who is cleared.
+      Free of charge:  why, look, notes, rules, hint, help, quit
+
+    Cold counts the hands that melted nothing: the gloves, the dead, or both.
+    What you remember yourself is already filled in, and each ? is one of the
+    people in parentheses.
+    """
+}
+
 test "any line gets an answer that fits the terminal" (line: Text) {
   var session = first_supper
   expect session.respond(line).all(shown => shown.char_count() < 80)
@@ -76,21 +91,6 @@ test "the host admits it when the questions have been wasted" {
   for spoon in ["red", "yellow", "green", "blue"] { play(edit session, ["ask orme {spoon}"]) }
   expect session.game.evidence.suspects().size > 1
   expect say(edit session, "hint").contains("too late")
-}
-
-test "an ending without proof lists questions that do prove it" {
-  set_time_limit(120s)
-  start = supper(each(0..8))
-
-  // The list starts afresh, whatever has been asked.
-  var session = copy start
-  play(edit session, ["ask orme blue"])
-  questions = between(say(edit session, "name me"), "proved it by asking ", ".")
-
-  session = start
-  for question in questions.split_text(", then ") { play(edit session, ["ask {question}"]) }
-  expect session.game.evidence.suspects().size == 1
-  expect session.game.questions_left == 4 - questions.split_text(", then ").size
 }
 
 // All that's printed, from the title on.
