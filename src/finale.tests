@@ -112,6 +112,29 @@ test "an ending without proof lists questions that do prove it" {
   expect not between(say(edit session, "why"), "Not cleared: ", "[").contains(",")
 }
 
+test "a dead player who had the teacup is shown the one warm pass" {
+  var session = supper(21)
+  play(edit session, ["ask Mrs Ashby about hands", "ask Mrs Ashby about blue"])
+  play(edit session, ["ask Dr Fenn about hands"])
+  expect say(edit session, "hint").contains("You have heard enough.")
+
+  ending = screen_after(edit session, "accuse myself!")
+  expect ending.replace("\n", " ").contains("hold out your palm. The tea has long since worn off.")
+  expect ending.ends_with("""
+    PROVED. It was you, and nobody else fitted the evidence. This is what
+    happened in the dark:
+
+      Spoon   Hands  Drops  Cold  Route
+      red       3      2     1    *you* > Crewe > Fenn
+      yellow    3      2     1    Crewe > Ashby > *you*
+      green     4      3     1    (Lovell) > Orme > ~you~ > Fenn
+      blue      4      3     1    Crewe > Ashby > (Lovell) > Orme
+      violet    4      3     1    Orme > Crewe > Ashby > *you*
+      (gloved)   *dead*   ~dead, but warm from the teacup~
+      Teacup: you, just before green
+    """)
+}
+
 fn proved_after(lines: [Str]) -> Text {
   var session = supper_before_dark(12)
   play(edit session, lines)

@@ -100,6 +100,7 @@ test "Mr, Mrs and Miss name nobody by themselves, and may come up in a question 
   expect parse("name {title}") fails :name_whom
   expect parse("why {title}") fails :why_whom
   expect parse("ask {title} red") fails :ask_whom
+  expect parse("ask myself if {title} Orme had blue") == :ask(:spoon(:you, :blue))
   for line in with_word("ask me red", title) { expect parse(line) == :ask(:spoon(:you, :red)) }
 }
 

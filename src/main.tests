@@ -1,5 +1,6 @@
 // These tests run the real main on a simulated machine.
 import server/scenarios { becomes_true, run_command, start_command }
+import ./playing { between }
 
 fn on_machine(scene: fn()) { scenarios.run(main, autostart: false, scene) }
 
@@ -38,6 +39,28 @@ test "each line is answered as it arrives" with scenarios {
   })
 }
 
+test "lines may end in CR LF, and the last needs no ending" with scenarios {
+  on_machine(() => {
+    run = run_command("--supper -7", input: "\r\nask orme hands\r\nname me")
+    expect run.exit_code == 0 and run.stdout.contains("  Gloves: Orme\n")
+    expect run.stdout.contains("WRONG. It was Mr Orme. The evidence had already cleared you.")
+    expect run == run_command("--supper -7", input: "\nask orme hands\nname me\n")
+  })
+}
+
+test "after quit, nothing more is answered" with scenarios {
+  on_machine(() => {
+    run = run_command("--supper 5", input: "quit\nask fenn red\n")
+    expect run.exit_code == 0 and run.stdout.ends_with("""
+      [Press Enter to put out the lamps.]
+
+      You make your excuses, and go out into the rain. It's hard to tell whether
+      you feel it.
+
+      """)
+  })
+}
+
 test "color is for terminals, unless it's asked for or refused" with scenarios {
   on_machine(() => {
     for (arguments, has_terminal, is_colored) in [
@@ -50,6 +73,16 @@ test "color is for terminals, unless it's asked for or refused" with scenarios {
       run = run_command(arguments, input: "\nquit\n", has_terminal: has_terminal)
       expect run.stdout.contains("\u{1b}[") == is_colored
     }
+  })
+}
+
+test "in color, an ending has a colored palm and the same words" with scenarios {
+  on_machine(() => {
+    colored = run_command("--supper 5 --color always", input: "\nname ashby\n").stdout
+    plain = run_command("--supper 5 --color off", input: "\nname ashby\n").stdout
+    expect between(colored, "lays the last spoon in it.", "A minute").contains("\u{1b}[34;40m")
+    expect plain.contains("A LUCKY GUESS. It was Mrs Ashby,")
+    expect colored.cut_text("A minute goes by").1 == plain.cut_text("A minute goes by").1
   })
 }
 

@@ -1,6 +1,6 @@
 import ./game { usual_allowance }
 import ./night { Night, Person }
-import ./playing { between, play, say, screen_after, supper, supper_before_dark }
+import ./playing { between, play, refusal, say, screen_after, supper, supper_before_dark }
 import ./testimony { answer, questions_for }
 
 // This is dealt just once, when the tests are built.
@@ -50,6 +50,28 @@ test "the first line only puts out the lamps, unless it's quit" {
   session = supper_before_dark(1)
   play(edit session, ["quit"])
   expect session.phase == :over
+}
+
+test "the other words for a spoon, the tea and the commands work in play" {
+  var session = supper(7)
+  expect say(edit session, "fenn purple").contains("I had the violet spoon last, from Miss Lovell.")
+  expect say(edit session, "ask red ashby").contains("The red spoon never came to me.")
+  expect say(edit session, "ask the doctor: did you pass me the violet one?")
+    .ends_with("(You knew that, so it costs nothing.)  [2 questions left. Ask, or name the dead.]")
+  expect say(edit session, "crewe cup").contains("No gloves, and no teacup.")
+  expect say(edit session, "") == "[1 question left. Ask, or name the dead.]"
+  expect say(edit session, "?") == say(edit session, "help")
+  expect say(edit session, "spoons") == say(edit session, "look")
+  expect say(edit session, "exit") == host.parting and session.phase == :over
+}
+
+test "a line that's no command, or has an unknown word, is told what to try" {
+  var session = first_supper
+  no_command =
+    `Madame Lecoq doesn't follow. Try "ask fenn red", "ask fenn hands", "name fenn" or "help".`
+  unknown_word = `Madame Lecoq doesn't know one of those words, and won't spend your question on a guess. A guest and a topic are enough, as in "ask fenn red".`
+  expect say(edit session, "quit stalling") == refusal(no_command, 4)
+  expect say(edit session, "ask fenn red wearing spon") == refusal(unknown_word, 4)
 }
 
 test "help lists the commands, and says how to read the notes" {
