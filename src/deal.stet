@@ -96,6 +96,9 @@ fn next_person(rng: Rng) -> Person {
 pub fn deal(edit rng: Rng) -> Night {
   claim result.is_legal()
   claim is_winnable(at_lamplight(result).spoons, at_lamplight(result).heard, par)
+
+  // These are README.md's "A real mystery". Its numbers are written out on purpose, so that a
+  // change to `fewest_suspects` or `hands_on` can't quietly change the promise too.
   claim every person: Person { spoons_handled(person, result) >= 2 }
   claim Person.all.count(person => is_suspected(person, at_lamplight(result))) >= 5
   claim every question: Question { not settles(question, result, at_lamplight(result)) }

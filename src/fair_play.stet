@@ -48,11 +48,18 @@ pub proof fn any_allowance_has_the_same_night(
 
 // Whether two sessions differ in nothing but the real night, the supper's number and whether the
 // player has had help. The night can be dealt again from its number, so that has to be kept out of
-// the replies too.
+// the replies too. The allowance is covered by the proof below.
 spec fn look_alike(one: Session, other: Session) -> Bool {
   one.game.evidence == other.game.evidence
     and one.game.questions_left == other.game.questions_left
     and (one.ink, one.phase) == (other.ink, other.phase)
+}
+
+// `look_alike` needn't compare the allowance. A claim on `Game` makes it the questions that are
+// left plus the answers that were paid for, and those are in the evidence.
+pub proof fn look_alikes_have_the_same_allowance(one: Session, other: Session) {
+  require look_alike(one, other)
+  claim one.game.questions_allowed == other.game.questions_allowed
 }
 
 pub proof fn opening_hides_the_night(one: Session, other: Session) {

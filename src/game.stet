@@ -56,6 +56,9 @@ pub fn Game.of(night: Night, questions_allowed: Allowance) -> Game {
 pub fn Game.new(edit rng: Rng, questions_allowed: Allowance) -> Game {
   claim result.questions_allowed == questions_allowed and result.questions_left == questions_allowed
   claim result.evidence == at_lamplight(result.night)
+
+  // The host promises that three good questions are always enough. This claim and the two proofs
+  // below say 3 and not `par` on purpose, so that raising `par` can't quietly weaken the promise.
   claim is_winnable(result.evidence.spoons, result.evidence.heard, 3)
 
   // Whatever allowance is chosen, it's enough for a proof without luck.
@@ -105,6 +108,8 @@ pub fn Game.ask(edit self, question: Question) -> Reply {
 
 pub fn Game.accuse(self, named: Person) -> Ending {
   claim result.night == @night and result.named == named and result.evidence == @evidence
+
+  // Naming someone living is always wrong, so nobody living is ever said to have been proved dead.
   claim (result.verdict is :wrong) == (named != @night.hands.dead)
   claim (result.verdict is :proved) == is_proved(named, @evidence.spoons, @evidence.heard)
   claim every person: Person {
@@ -112,9 +117,6 @@ pub fn Game.accuse(self, named: Person) -> Ending {
       fits(night, @evidence.spoons, @evidence.heard) and night.hands.dead == person
     }
   }
-
-  // Nobody living is ever said to have been proved dead.
-  claim if result.verdict is :proved { named == @night.hands.dead }
 
   suspects = @evidence.suspects()
   verdict: Verdict = if named != @night.hands.dead {
