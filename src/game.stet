@@ -10,6 +10,9 @@ import ./strategy {
 import ./testimony { Question, Testimony, answer, is_true }
 
 // How many questions the player may ask. With fewer than par, a proof would take luck.
+// The range is also spelled out in the message below, in the `--help` of main.stet's `Options`, and
+// in host.stet's `in_words`. main.tests checks the first two against this type, and the compiler
+// makes the last cover it.
 pub type Allowance = Int
   where par <= it <= 9, "must be from 3 to 9, as a proof can take three questions"
 

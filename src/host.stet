@@ -26,6 +26,7 @@ const rules_of_warmth: List<Text> = [
   "Exactly one of you, never the one in gloves, cradles the TEACUP, once, just before taking a spoon. A dead hand is then warm for that one pass. To a living hand it makes no difference.",
 ]
 
+// There's a row for each number that `Allowance` takes.
 table in_words(questions: Allowance) -> Str {
   3 => "three"
   4 => "four"

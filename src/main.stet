@@ -8,6 +8,8 @@ import ./session { Session }
 
 type When = auto | always | off
 
+// The comments in `Options` are printed by `--help`. The range that they give is `Allowance`'s.
+
 // Someone at this supper is dead and doesn't know it. Find out who.
 data Options {
   supper: Int?,  // play the supper with this number, and not one at random

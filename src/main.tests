@@ -139,9 +139,13 @@ test "one or two questions are refused, since a proof would take luck" with scen
   })
 }
 
-test "--help lists --questions" with scenarios {
+test "--help and the refusal both give the range that --questions takes" with scenarios {
   on_machine(() => {
+    allowed =
+      List.filled_by(100, number => number).filter(number => Allowance.of(number) is not none)
+    range = "from {allowed[0]} to {allowed[allowed.size - 1]}"
     run = run_command("--help")
-    expect run.exit_code == 0 and run.stdout.contains("--questions N")
+    expect run.exit_code == 0 and between(run.stdout, "--questions N", "\n").contains("{range} ")
+    expect run_command("--questions 0").stderr.contains("{range},")
   })
 }
