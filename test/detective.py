@@ -5,7 +5,9 @@ The rules here are written from the host's speech, and share nothing with the pr
 starts from the opening notes, and after that it listens only to what the guests say. Once the
 ending has shown what happened, it plays that supper again carelessly, and checks each answer, each
 page of notes, each `why` and the verdict against the truth. It does that with the usual four
-questions, and for every fifth supper with another allowance too.
+questions, and for every fifth supper with one of the other allowances too, each in turn.
+
+A night is a tuple: the dead, the wearer of the gloves, the teacup as [holder, spoon], and the routes.
 """
 import itertools
 import os
@@ -19,15 +21,19 @@ TITLES = ["", "Mrs ", "Captain ", "Dr ", "Miss ", "Mr "]
 SPOONS = ["red", "yellow", "green", "blue", "violet"]
 NUMBERS = "none one two three four five six seven eight nine".split()
 QUESTIONS = [(guest, topic) for guest in PEOPLE[1:] for topic in ["hands"] + SPOONS]
+USUAL_ALLOWANCE = 4
+OTHER_ALLOWANCES = [3, 9, 8, 7, 6, 5]
 NAME = "(?:\\w+ )?(" + "|".join(PEOPLE) + ")"
 
 
 class Supper:
-    def __init__(self, number, options=()):
+    def __init__(self, number, allowance=None):
+        options = ["--questions", str(allowance)] if allowance else []
         self.process = subprocess.Popen(
             [os.environ["PROGRAM"], "--supper", str(number), *options],
             stdin=subprocess.PIPE, stdout=subprocess.PIPE, encoding="utf-8")
         self.allowed = NUMBERS.index(re.search(r"You may ask (\w+) questions", self.read())[1])
+        assert self.allowed == (allowance or USUAL_ALLOWANCE)
 
     def read(self):
         """Reads up to the next prompt, or the end."""
@@ -58,8 +64,12 @@ def answer(night, question):
     return route[route.index(person) - 1], route[route.index(person) + 1]
 
 
+def unwrapped(text):
+    return " ".join(text.split())
+
+
 def understand(reply, topic):
-    words = re.search(r'"(.*)"', " ".join(reply.split()))[1]
+    words = re.search(r'"(.*)"', unwrapped(reply))[1]
     if topic == "hands":
         tea = re.search(r"just before I took the (\w+) spoon", words)
         return tea[1] if tea else "gloves" if "had the gloves on" in words else "nothing"
@@ -147,15 +157,14 @@ def solve(number):
 
 def find_teacup(number):
     """Asks everyone, so that what the ending says of the teacup can be checked."""
-    for people in PEOPLE[:4], PEOPLE[4:]:
-        supper = Supper(number)
-        supper.say("")
-        said = [(p, understand(supper.say(f"ask {p} hands"), "hands")) for p in people]
-        supper.say("quit")
-        supper.process.wait()
-        for person, thing in said:
-            if thing in SPOONS:
-                return [person, thing]
+    guests = PEOPLE[1:]
+    supper = Supper(number, allowance=len(guests))  # Asking yourself is free.
+    supper.say("")
+    said = {person: understand(supper.say(f"ask {person} hands"), "hands") for person in PEOPLE}
+    supper.say("quit")
+    assert supper.process.wait() == 0
+    [teacup] = [[person, thing] for person, thing in said.items() if thing in SPOONS]
+    return teacup
 
 
 def what_happened(number, ending):
@@ -264,61 +273,103 @@ def check_mystery(night, opening):
     assert not sure_question(opening, 2)
 
 
-def blunder(number, night, opening, allowance=None):
-    """Asks at random, and then names the dead or anyone at all. Returns the verdict."""
-    options = ["--questions", str(allowance)] if allowance else []
-    rng, supper, dead = random.Random(number), Supper(number, options), night[0]
-    assert supper.allowed == (allowance or 4)
+def ask_and_check(supper, questions, night, opening):
+    """Puts out the lamps, asks the questions and checks each reply. Returns the last reply."""
     reply = supper.say("")
     check_notes(reply, night, [])
     check_why(supper, reply, night, opening, [])
-    asked = rng.sample(QUESTIONS, supper.allowed)
-    for count, question in enumerate(asked, 1):
+    for count, question in enumerate(questions, 1):
         assert f"\n[{supper.allowed - count + 1} question" in reply, reply
         reply = supper.say("ask %s %s" % question)
         assert understand(reply, question[1]) == answer(night, question), reply
-        check_notes(reply, night, asked[:count])
-        check_why(supper, reply, night, opening, asked[:count])
+        check_notes(reply, night, questions[:count])
+        check_why(supper, reply, night, opening, questions[:count])
+    return reply
+
+
+def check_out_of_time(supper, night, asked):
+    """One question too many is refused, and adds nothing to the notes."""
     one_more = next(question for question in QUESTIONS if question not in asked)
     assert "No more questions" in supper.say("ask %s %s" % one_more)
     for command in "notes", "look":
         check_notes(supper.say(command), night, asked)
 
-    named = rng.choice([dead, rng.choice(PEOPLE)])
-    shown = supper.say("name " + named)
-    ending = " ".join(shown.split())
-    assert supper.process.wait() == 0
-    nights = narrowed(opening, night, asked)
-    left = suspects(nights)
-    verdict = "WRONG" if named != dead else "PROVED" if left == {dead} else "A LUCKY GUESS"
-    assert re.findall(f"(WRONG|PROVED|A LUCKY GUESS)\\. It was {NAME}", ending) == [(verdict, dead)]
-    assert ("already cleared" in ending) == (named not in left), ending
+
+def deserved_verdict(named, dead, left):
+    """The verdict on this name, when the people in `left` are still suspects."""
+    return "WRONG" if named != dead else "PROVED" if left == {dead} else "A LUCKY GUESS"
+
+
+def check_judgment(ending, verdict, named, dead, left):
+    """The sentences that give the verdict, and say who else it could have been."""
+    words = unwrapped(ending)
+    assert re.findall(f"(WRONG|PROVED|A LUCKY GUESS)\\. It was {NAME}", words) == [(verdict, dead)]
+    assert ("already cleared" in words) == (named not in left), words
     if verdict == "A LUCKY GUESS":
-        others = re.search(r"it could have been (.*?)\.", ending)[1]
-        assert set(re.findall("|".join(PEOPLE), others)) == left - {dead}, ending
-    _, afterword = shown.split("\n  Teacup: %s, just before %s\n" % tuple(night[2]))
+        others = re.search(r"it could have been (.*?)\.", words)[1]
+        assert set(re.findall("|".join(PEOPLE), others)) == left - {dead}, words
+
+
+def afterword(ending, night):
+    """What follows the table of what happened, whose last line has to give the real teacup."""
+    _, _, teacup, _ = night
+    _, rest = ending.split("\n  Teacup: %s, just before %s\n" % tuple(teacup))
+    return rest
+
+
+def check_advice(ending, night, opening):
+    """The questions that the ending lists have to prove it, if they're asked from the start."""
+    advice = re.search(r"could have proved it by asking (.*?)\.", unwrapped(ending))[1]
+    listed = re.findall(NAME + r" about (?:the )?(\w+)", advice)
+    assert len(listed) <= 3 and suspects(narrowed(opening, night, listed)) == {night[0]}, ending
+
+
+def check_ending(ending, notes, named, night, opening, asked):
+    """Checks the ending, given the last page of notes before it. Returns the verdict."""
+    dead, nights = night[0], narrowed(opening, night, asked)
+    left = suspects(nights)
+    verdict = deserved_verdict(named, dead, left)
+    check_judgment(ending, verdict, named, dead, left)
     if verdict == "PROVED":
-        assert afterword == "", shown
+        # `check_why` had help from the host, so there's no praise for needing none.
+        assert afterword(ending, night) == "", ending
     else:
         supposed = named if verdict == "WRONG" else min(left - {dead}, key=PEOPLE.index)
-        assert afterword.startswith(why(reply, nights, supposed) + "\nYou could have proved"), shown
-        advice = re.search(r"could have proved it by asking (.*?)\.", ending)[1]
-        listed = re.findall(NAME + r" about (?:the )?(\w+)", advice)
-        assert len(listed) <= 3 and suspects(narrowed(opening, night, listed)) == {dead}, ending
+        expected = why(notes, nights, supposed) + "\nYou could have proved"
+        assert afterword(ending, night).startswith(expected), ending
+        check_advice(ending, night, opening)
     return verdict
 
 
-deaths, verdicts = set(), set()
-for number in range(int(sys.argv[1]) if len(sys.argv) > 1 else 60):
-    try:
-        opening, ending = solve(number)
-        night = what_happened(number, ending)
-        check_mystery(night, opening)
-        deaths.add(night[0])
-        verdicts.add(blunder(number, night, opening))
-        if number % 5 == 0:
-            blunder(number, night, opening, allowance=[3, 5, 6, 7, 8, 9][number % 6])
-    except Exception:
-        print(f"in supper {number}:", file=sys.stderr)
-        raise
-assert deaths == set(PEOPLE) and len(verdicts) == 3, (deaths, verdicts)
+def blunder(number, night, opening, allowance=None):
+    """Asks at random, and then names the dead or anyone at all. Returns the verdict."""
+    rng, supper = random.Random(number), Supper(number, allowance)
+    asked = rng.sample(QUESTIONS, supper.allowed)
+    named = rng.choice([night[0], rng.choice(PEOPLE)])
+
+    notes = ask_and_check(supper, asked, night, opening)
+    check_out_of_time(supper, night, asked)
+    ending = supper.say("name " + named)
+    assert supper.process.wait() == 0
+    return check_ending(ending, notes, named, night, opening, asked)
+
+
+def main(suppers):
+    deaths, verdicts = set(), set()
+    other_allowances = itertools.cycle(OTHER_ALLOWANCES)
+    for number in range(suppers):
+        try:
+            opening, ending = solve(number)
+            night = what_happened(number, ending)
+            check_mystery(night, opening)
+            deaths.add(night[0])
+            verdicts.add(blunder(number, night, opening))
+            if number % 5 == 0:
+                blunder(number, night, opening, next(other_allowances))
+        except Exception:
+            print(f"in supper {number}:", file=sys.stderr)
+            raise
+    assert deaths == set(PEOPLE) and len(verdicts) == 3, (deaths, verdicts)
+
+
+main(int(sys.argv[1]) if len(sys.argv) > 1 else 60)
