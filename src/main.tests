@@ -149,3 +149,20 @@ test "--help and the refusal both give the range that --questions takes" with sc
     expect run_command("--questions 0").stderr.contains("{range},")
   })
 }
+
+const readme: Str = embed "../README.md"
+
+test "the game in README.md runs as it's shown" with scenarios {
+  on_machine(() => {
+    example = between(readme, "```\n$ tmp/main ", "```").lines()
+    typed = example.filter_map(line => line.strip_prefix(">")).map(line => "{line.trim()}\n")
+    run = run_command(example[0], input: typed.join(""))
+    expect run.exit_code == 0 and example.any(line => line.starts_with("PROVED."))
+
+    var unseen = run.stdout.lines()
+    for shown in example[1..].filter(line => line != "..." and not line.starts_with(">")) {
+      at = unseen.find(shown) else panic("the game doesn't go on to print: {shown}")
+      unseen.remove_range(0, at + 1)
+    }
+  })
+}
